@@ -1,0 +1,73 @@
+// The estate as it's built: its towers, floors and flats, and the stacks and walls that they share.
+import unicode
+
+// Names are printed in the report, so they can't hold anything that a terminal would act on.
+pub type Name = Text where is_name(it), "can't be blank or have control characters"
+
+pub fn is_name(text: Str) -> Bool {
+  not unicode.trim(text).is_empty() and not text.chars.any(c => c.is_unsafe_to_print())
+}
+
+// A list of different names, in which case and surrounding spaces don't count.
+pub type Names { pub readonly list: List<Text> = [], positions: Map<Text, Size> = Map() }
+
+pub fn Names.new() -> Names { Names {} }
+
+// Returns false if the name is already there.
+pub fn Names.add(edit self, name: Str) -> Bool {
+  if @find(name) is not none { return false }
+  @positions[unicode.name_key(name)] = @list.size
+  @list.push(unicode.trim(name))
+  true
+}
+
+pub fn Names.find(self, name: Str) -> Size? { @positions.get(unicode.name_key(name)) }
+
+// Where a flat is. `level` counts floors from the bottom of the tower, so it has no gaps even if
+// the floors' numbers do. A `column` is a flat's letter: the flats that are above one another.
+pub data Flat { tower: Size, level: Size, column: Size }
+
+pub data Tower {
+  name: Text,
+  floors: Names,
+  columns: Names,
+  columns_by_level: List<List<Size>>,  // the flats that each floor really has
+}
+
+pub fn Tower.has_flat(self, level: Size, column: Size) -> Bool {
+  @columns_by_level[level].has(column)
+}
+
+pub type Form = stack | wall
+
+// A pipe stack or an outside wall: something that flats share, and that a leak may come from.
+pub data Source {
+  name: Text,
+  form: Form,
+  kind: Text,
+  problems: List<Text>,  // what a fault in it may cause, each as its `unicode.name_key`
+  tower: Size,
+  columns: List<Size>,  // for a wall, in their order along it
+  lowest: Size,
+  highest: Size,
+}
+
+pub fn Source.passes(self, level: Size) -> Bool { @lowest <= level <= @highest }
+
+pub fn Source.serves(self, flat: Flat) -> Bool {
+  flat.tower == @tower and @passes(flat.level) and @columns.has(flat.column)
+}
+
+pub fn Tower.flats_served_by(self, source: Source) -> Int {
+  @columns_by_level[source.lowest..=source.highest].sum(
+    columns => columns.count(column => source.columns.has(column))
+  )
+}
+
+pub data Estate { name: Text, tower_names: Names, towers: List<Tower>, sources: List<Source> }
+
+// A flat's name within its tower, such as "12/F A".
+pub fn Estate.flat_name(self, flat: Flat) -> Text {
+  tower = @towers[flat.tower]
+  "{tower.floors.list[flat.level]}/F {tower.columns.list[flat.column]}"
+}
