@@ -1,4 +1,5 @@
 // A small estate that the tests share.
+import time { Date }
 import ./estate { Estate }
 import ./layout
 
@@ -38,3 +39,5 @@ pub const layout_text = """
 pub fn court() -> Estate {
   layout.parse(layout_text) catch _ { panic("the layout is valid") }
 }
+
+pub fn date(text: Str) -> Date { Date.read(text) else panic("that's a date") }

@@ -1,0 +1,133 @@
+// Repair tickets, and the CSV file that they come in.
+import csv
+import time { Date }
+import unicode
+import ./estate { Estate, Flat }
+
+pub type Hkd = Decimal(2)
+pub type Cost = Hkd where it >= 0
+
+pub data Ticket {
+  id: Text,
+  reported: Date,
+  flat: Flat,
+  problem: Text,  // as its `unicode.name_key`
+  repaired: Date?,
+  cost: Cost?,  // none until there's a bill
+}
+
+pub fn Ticket.billed(self) -> Cost { @cost else 0 }
+
+pub fn total_cost(tickets: [Ticket]) -> Hkd { tickets.sum(ticket => ticket.billed()) }
+
+// Everything that's wrong with a file, so that the office can mend it all at once.
+pub data TicketErrors { messages: List<Text> }
+
+data BadRow { reason: Text }
+
+data Row {
+  id: Text,
+  reported: Text,
+  tower: Text,
+  floor: Text,
+  flat: Text,
+  problem: Text,
+  repaired: Text,
+  cost: Text,
+}
+
+Row is csv.Csv
+
+// Returns the tickets in order of date and then id, so that nothing later depends on the order of
+// the rows. Their total cost is known to fit in an Hkd.
+pub fn parse(text: Str, built: Estate) -> List<Ticket> {
+  var tickets = List<Ticket>(), messages = List<Text>()
+  var lines_by_id = Map<Text, Int>(), total: Hkd = 0
+  each_row(text, (line, row) => {
+    {
+      first_line = lines_by_id.get_or_insert(unicode.name_key(row.id), line)
+      ticket = row.ticket(built)
+      if first_line != line {
+        fail BadRow { reason: "{ticket.id} is also on line {first_line}" }
+      }
+
+      total = total.checked_add(ticket.billed())
+        else fail BadRow { reason: "the costs are too large to add up" }
+      tickets.push(ticket)
+    } catch bad {
+      messages.push("line {line}: {bad.reason}")
+    }
+  }) catch e {
+    messages.push("{e}")
+  }
+
+  if not messages.is_empty() { fail TicketErrors { messages } }
+  tickets.sort_by(ticket => (ticket.reported, ticket.id[..]))
+  tickets
+}
+
+fn each_row(text: Str, handle: fn(Int, Row)) {
+  var reader = csv.named_reader(text, ',')
+  reader.rename_columns(name => unicode.name_key(name))
+  missing = csv.column_names<Row>().filter(name => not reader.names.has(name))
+  if not missing.is_empty() { fail MissingColumns { names: missing } }
+
+  while reader.next() {
+    // A spreadsheet saves a blank row as a line of commas.
+    if reader.row.all(cell => cell.is_blank()) { continue }
+    handle(reader.line, reader.decode<Row>(csv.RecordOptions { trim_cells: true }))
+  }
+}
+
+data MissingColumns { names: List<Text> }
+
+MissingColumns is Shown {
+  fn text(self) -> Text { "the header has no column for: {@names.join(", ")}" }
+}
+
+fn Row.ticket(self, built: Estate) -> Ticket {
+  ticket = Ticket {
+    id: read_name("id", @id),
+    reported: read_date("reported", @reported),
+    flat: @find_flat(built),
+    problem: unicode.name_key(read_name("problem", @problem)),
+    repaired: if @repaired.is_empty() { none } else { read_date("repaired", @repaired) },
+    cost: if @cost.is_empty() { none } else { read_cost(@cost) },
+  }
+
+  if ticket.repaired is some(repaired) and repaired < ticket.reported {
+    fail BadRow { reason: "it was repaired before it was reported" }
+  }
+
+  ticket
+}
+
+fn Row.find_flat(self, built: Estate) -> Flat {
+  index = built.tower_names.find(@tower)
+    else fail BadRow { reason: "there is no tower \"{@tower}\"" }
+  tower = built.towers[index]
+  level = tower.floors.find(@floor)
+    else fail BadRow { reason: "{tower.name} has no floor \"{@floor}\"" }
+  if tower.columns.find(@flat) is some(column) and tower.has_flat(level, column) {
+    return Flat { tower: index, level, column }
+  }
+
+  fail BadRow { reason: "{tower.name} has no flat \"{@flat}\" on floor {@floor}" }
+}
+
+fn read_name(column: Str, cell: Str) -> Text {
+  if not estate.is_name(cell) {
+    fail BadRow { reason: "{column} can't be blank or have control characters" }
+  }
+
+  unicode.trim(cell)
+}
+
+fn read_date(column: Str, cell: Str) -> Date {
+  Date.read(cell) else fail BadRow { reason: "{column} \"{cell}\" isn't a date like 2026-03-31" }
+}
+
+fn read_cost(cell: Str) -> Cost {
+  if Hkd.read(cell) is some(amount) and amount >= 0 { return amount }
+  fail BadRow { reason: "cost \"{cell}\" isn't an amount like 1200 or 1200.50" }
+}

@@ -1,0 +1,87 @@
+import ./fixtures { court, date }
+
+const header = "id,reported,tower,floor,flat,problem,repaired,cost\n"
+const good_row = "T1,2026-03-01,East,5,B,ceiling,2026-03-04,1200.50\n"
+
+fn errors(text: Str) -> List<Text> {
+  _ = parse(text, court()) catch e { return e.messages }
+  []
+}
+
+fn error_with(before: Str, after: Str) -> Text {
+  errors(header + good_row.replace(before, after)).join("; ").trim_prefix("line 2: ")
+}
+
+test "a row becomes a ticket" {
+  expect parse(header + good_row, court()) == [
+    Ticket {
+      id: "T1",
+      reported: date("2026-03-01"),
+      flat: Flat { tower: 0, level: 3, column: 1 },
+      problem: "ceiling",
+      repaired: date("2026-03-04"),
+      cost: 1200.50,
+    },
+  ]
+}
+
+test "a spreadsheet's habits make no difference" {
+  text = "\u{feff}Cost, ID ,Reported,Tower,Floor,Flat,Problem,Repaired,Remarks\r\n"
+    + ",,,,,,,,\r\n"
+    + "1200.5, T1 ,2026-03-01,EAST, 5,b,Ceiling ,2026-03-04,\"天花滲水,\nagain\"\r\n"
+  expect parse(text, court()) == parse(header + good_row, court())
+}
+
+test "an open ticket has no repair date and no cost" {
+  [ticket] = parse(header + "T1,2026-03-01,East,5,B,ceiling,,\n", court()) else panic("one row")
+  expect ticket.repaired is none and ticket.cost is none
+}
+
+test "tickets come out in order of date, then id" {
+  rows = ["c,2026-03-02", "d,2026-03-01", "b,2026-03-02"].map(start => "{start},East,1,A,damp,,\n")
+  expect parse(header + rows.join(""), court()).map(ticket => ticket.id) == ["d", "b", "c"]
+}
+
+test "a flat that doesn't exist is refused" {
+  expect error_with("East", "South") == `there is no tower "South"`
+  expect error_with(",5,", ",4,") == `East has no floor "4"`
+  expect error_with(",B,", ",Z,") == `East has no flat "Z" on floor 5`
+  expect error_with(",5,", ",7,") == `East has no flat "B" on floor 7`
+}
+
+test "a cell that can't be read is refused" {
+  expect error_with("T1", "") == "id can't be blank or have control characters"
+  expect error_with("ceiling", "\u{1b}[2J") == "problem can't be blank or have control characters"
+  expect error_with("2026-03-01", "1/3/26") == `reported "1/3/26" isn't a date like 2026-03-31`
+  expect error_with("03-04", "04-31") == `repaired "2026-04-31" isn't a date like 2026-03-31`
+  expect error_with("03-04", "02-28") == "it was repaired before it was reported"
+  expect error_with("03-04", "03-01") == ""
+  cost = each("-1", "1.005", "$5")
+  expect error_with("1200.50", cost) == "cost \"{cost}\" isn't an amount like 1200 or 1200.50"
+}
+
+test "a ticket that's listed twice is refused, and so is every other bad row" {
+  rows = good_row.replace("East", "South") + good_row.replace("T1", "t1")
+  expect errors(header + rows)
+    == [`line 2: there is no tower "South"`, "line 3: t1 is also on line 2"]
+}
+
+test "costs that can't be added up are refused" {
+  row = good_row.replace("1200.50", "90000000000000000")
+  expect errors(header + row + row.replace("T1", "T2"))
+    == ["line 3: the costs are too large to add up"]
+}
+
+test "every column is needed, in every row" {
+  expect errors(header) == []
+  expect errors(header.replace("repaired", "fixed")) == ["the header has no column for: repaired"]
+  expect errors("").size == 1
+  expect errors(header + "T1,2026-03-01\n")[0].contains("line 2")
+}
+
+test "a damaged row is read or refused, and never dropped" (position: u8, byte: u8) {
+  var row = copy good_row.bytes
+  row[Int(position) % row.size] = byte
+  text = header + row.utf8_lossy()
+  expect not errors(text).is_empty() or parse(text, court()).size == 1
+}
