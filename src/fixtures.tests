@@ -2,6 +2,7 @@
 import time { Date }
 import ./estate { Estate }
 import ./layout
+import ./tickets { Ticket }
 
 // East skips floor 4, has a refuge floor R, and has fewer flats at the top. Its flush pipe stops
 // at floor 5. A damp wall may come from a flush pipe or from outside.
@@ -41,3 +42,29 @@ pub fn court() -> Estate {
 }
 
 pub fn date(text: Str) -> Date { Date.read(text) else panic("that's a date") }
+
+pub const header = "id,reported,tower,floor,flat,problem,repaired,cost\n"
+
+pub fn day(number: Int) -> Date {
+  date("2026-01-01").plus_days(number) else panic("a near day")
+}
+
+// Makes tickets from lines of an id, a day's number, a tower, a floor, a flat and a problem, which
+// may go on with the day of the repair (or -) and a cost: "a 0 East 3 A ceiling 2 500".
+pub fn ticket_file(lines: [Text]) -> Text {
+  var text: Text = header
+  for line in lines {
+    words = line.words().list()
+    reported = day(words[1].to_int() else panic("a day's number"))
+    repaired = if words.get(6)?.to_int() is some(number) { "{day(number)}" } else { "" }
+    text += "{words[0]},{reported},{words[2..6].join(",")},{repaired},{words.get(7) else ""}\n"
+  }
+
+  text
+}
+
+pub fn tickets_of(lines: [Text]) -> List<Ticket> {
+  tickets.parse(ticket_file(lines), court()) catch _ { panic("the tickets are valid") }
+}
+
+pub fn ids(list: [Ticket]) -> Text { list.map(ticket => ticket.id).join(" ") }

@@ -1,6 +1,5 @@
-import ./fixtures { court, date }
+import ./fixtures { court, date, header }
 
-const header = "id,reported,tower,floor,flat,problem,repaired,cost\n"
 const good_row = "T1,2026-03-01,East,5,B,ceiling,2026-03-04,1200.50\n"
 
 fn errors(text: Str) -> List<Text> {
