@@ -1,0 +1,70 @@
+// Chooses the hot spots among the groups of all the stacks and walls, which may overlap.
+import ./estate { Estate, Flat }
+import ./grouping { Reach }
+import ./tickets { Ticket }
+
+// Linked complaints that may have one cause. `source` is a position in `Estate.sources`, and the
+// tickets are in order of date.
+pub type HotSpot {
+  pub readonly source: Size,
+  pub readonly tickets: List<Ticket>,
+  pub readonly flat_count: Size,
+}
+  // One flat never makes a hot spot, however often it calls.
+  claim any a in @tickets {
+    any b in @tickets { a.flat != b.flat }
+  }
+
+fn HotSpot.of(source: Size, take group: List<Ticket>) -> HotSpot? {
+  if group.all(ticket => ticket.flat == group[0].flat) { return none }
+  HotSpot { source, flat_count: count_flats(group), tickets: group }
+}
+
+pub fn count_flats(list: [Ticket]) -> Size { Set<Flat>.of(list.map(ticket => ticket.flat)).size }
+
+// More flats win a contested ticket, then more tickets, and then the layout's order.
+fn goes_before(a: HotSpot, b: HotSpot) -> Bool {
+  (b.flat_count, b.tickets.size, a.source) < (a.flat_count, a.tickets.size, b.source)
+}
+
+fn candidates(built: Estate, source: Size, by_date: [Ticket], reach: Reach) -> List<HotSpot> {
+  grouping.linked_groups(built.sources[source], by_date, reach)
+    .filter_map(group => HotSpot.of(source, group))
+}
+
+// Takes the strongest candidate, again and again. One that has lost tickets to a stronger one is
+// grouped afresh, since what's left may no longer be connected, or may all be from one flat.
+pub fn find(built: Estate, by_date: [Ticket], reach: Reach) -> List<HotSpot> {
+  var waiting = Heap<HotSpot>()
+  for source in 0..built.sources.size {
+    for spot in candidates(built, source, by_date, reach) { waiting.push(spot, goes_before) }
+  }
+
+  var chosen = List<HotSpot>(), taken = Set<Text>()
+  while waiting.pop(goes_before) is some(spot) {
+    if spot.tickets.any(ticket => taken.has(ticket.id)) {
+      left = spot.tickets.filter(ticket => not taken.has(ticket.id))
+      for part in candidates(built, spot.source, left, reach) { waiting.push(part, goes_before) }
+    } else {
+      for ticket in spot.tickets { taken.add(ticket.id) }
+      chosen.push(spot)
+    }
+  }
+
+  chosen
+}
+
+// The other stacks and walls that would link all of the same tickets. The tickets can't tell them
+// apart, so they need inspecting too.
+pub fn HotSpot.other_sources(self, built: Estate, reach: Reach) -> List<Size> {
+  var others = List<Size>()
+  for index, source in built.sources {
+    if index != @source
+        and @tickets.all(ticket => grouping.may_explain(source, ticket))
+        and grouping.linked_groups(source, @tickets, reach).size == 1 {
+      others.push(index)
+    }
+  }
+
+  others
+}
