@@ -1,0 +1,69 @@
+// Compares each stack or wall with the others of its kind, and ranks the hot spots.
+import ./estate { Estate, Source }
+import ./grouping
+import ./hot_spots { HotSpot }
+import ./tickets { Ticket }
+
+// Flats that complained, out of flats served. It counts flats and not tickets, so that one
+// persistent caller can't make a stack look bad.
+pub data Rate { complained: Int, served: Int }
+
+// `similar` pools the other sources of the same kind. It's none if there are no others.
+pub data Comparison { own: Rate, similar: Rate? }
+
+fn rate_of(built: Estate, source: Source, list: [Ticket]) -> Rate {
+  Rate {
+    complained: hot_spots.count_flats(list.filter(ticket => grouping.may_explain(source, ticket))),
+    served: built.towers[source.tower].flats_served_by(source),
+  }
+}
+
+// Returns a comparison for each of `Estate.sources`.
+pub fn compare(built: Estate, list: [Ticket]) -> List<Comparison> {
+  rates = built.sources.map(source => rate_of(built, source, list))
+  var totals = Map<Text, Rate>()
+  for index, source in built.sources {
+    edit total = totals.get_or_insert(source.kind, Rate { complained: 0, served: 0 })
+    total.complained += rates[index].complained
+    total.served += rates[index].served
+  }
+
+  List.filled_by(rates.size, index => {
+    own = rates[index]
+    total = totals.get(built.sources[index].kind) else panic("every kind was added up")
+    others = Rate {
+      complained: total.complained - own.complained,
+      served: total.served - own.served,
+    }
+
+    Comparison { own, similar: if others.served > 0 { others } else { none } }
+  })
+}
+
+// How many times the rate of similar sources this one's is. It's none if they have no complaints.
+pub fn Comparison.ratio(self) -> F64? {
+  similar = try @similar
+  if similar.complained == 0 { return none }
+  F64(@own.complained * similar.served) / F64(similar.complained * @own.served)
+}
+
+// How far this rate is above that of similar sources. With a single division, equal fractions give
+// equal floats, so a real tie stays a tie.
+fn Comparison.excess(self) -> F64 {
+  similar = @similar else return 0.0
+  F64(@own.complained * similar.served - similar.complained * @own.served)
+    / F64(@own.served * similar.served)
+}
+
+// Sorts by the number of flats, then by how far the source stands out, then by cost, then by age.
+pub fn rank(edit spots: List<HotSpot>, comparisons: [Comparison]) {
+  spots.sort_by(
+    spot => (
+      -spot.flat_count,
+      -comparisons[spot.source].excess(),
+      -tickets.total_cost(spot.tickets),
+      spot.tickets[0].reported,
+      spot.tickets[0].id[..],
+    )
+  )
+}
