@@ -20,6 +20,8 @@ pub fn Ticket.billed(self) -> Cost { @cost else 0 }
 
 pub fn total_cost(tickets: [Ticket]) -> Hkd { tickets.sum(ticket => ticket.billed()) }
 
+pub fn money(amount: Hkd) -> Text { amount.text().with_commas() }
+
 // Everything that's wrong with a file, so that the office can mend it all at once.
 pub data TicketErrors { messages: List<Text> }
 

@@ -1,0 +1,45 @@
+// Everything that the report says, before it's put into words.
+import ./estate { Estate }
+import ./grouping { Reach }
+import ./hot_spots { HotSpot }
+import ./rates { Comparison }
+import ./tickets { Ticket }
+
+// Each of `tickets` is in exactly one of `spots`, `separate` and `unexplained`.
+pub data Findings {
+  reach: Reach,
+  tickets: List<Ticket>,
+  spots: List<HotSpot>,           // ranked
+  ranks_by_id: Map<Text, Size>,   // the rank of each ticket's hot spot, from 1
+  separate: List<Ticket>,         // on a stack or wall, but in no hot spot
+  unexplained: List<Ticket>,      // no stack or wall of the flat may cause the problem
+  comparisons: List<Comparison>,  // one for each of `Estate.sources`
+}
+
+pub fn analyze(built: Estate, by_date: [Ticket], reach: Reach) -> Findings {
+  comparisons = rates.compare(built, by_date)
+  var spots = hot_spots.find(built, by_date, reach)
+  rates.rank(edit spots, comparisons)
+  ranks_by_id = index_ranks(spots)
+
+  var separate = List<Ticket>(), unexplained = List<Ticket>()
+  for ticket in by_date {
+    if ranks_by_id.has(ticket.id) { continue }
+    if built.sources.any(source => grouping.may_explain(source, ticket)) {
+      separate.push(ticket)
+    } else {
+      unexplained.push(ticket)
+    }
+  }
+
+  Findings { reach, tickets: by_date, spots, ranks_by_id, separate, unexplained, comparisons }
+}
+
+fn index_ranks(spots: [HotSpot]) -> Map<Text, Size> {
+  var ranks_by_id = Map<Text, Size>()
+  for at, spot in spots {
+    for ticket in spot.tickets { ranks_by_id[ticket.id] = at + 1 }
+  }
+
+  ranks_by_id
+}

@@ -1,0 +1,141 @@
+// Words the findings for the estate's committee.
+import unicode { Align }
+import ./estate { Estate, Source }
+import ./findings { Findings }
+import ./hot_spots { HotSpot }
+import ./rates { Comparison, Rate }
+import ./tickets { Ticket, money, total_cost }
+
+pub fn render(built: Estate, found: Findings) -> Text {
+  sections = [summary(built, found), hot_spot_section(built, found), rate_section(built, found)]
+  sections.join("\n")
+}
+
+fn summary(built: Estate, found: Findings) -> Text {
+  var text = heading("{built.name}: leak hot spots")
+  if found.tickets.is_empty() { return text + "There are no tickets.\n" }
+
+  text += "Tickets reported {date_span(found.tickets)}.\n\n"
+  text += columns(
+    ["", "Tickets", "HK$"],
+    [:left, :right, :right],
+    [
+      totals_row("In hot spots", found.spots.flat_map(spot => spot.tickets)),
+      totals_row("Separate complaints", found.separate),
+      totals_row("Not from a stack or wall", found.unexplained),
+      totals_row("Total", found.tickets),
+    ],
+  )
+
+  unbilled = found.tickets.count(ticket => ticket.cost is none)
+  if unbilled > 0 {
+    text += "\nNot billed yet: {unbilled.with_noun("ticket", "tickets")}.\n"
+  }
+
+  // Naming these lets the office notice a misspelled problem, or a pipe that the layout lacks.
+  if not found.unexplained.is_empty() {
+    problems = found.unexplained
+      .group_by(ticket => ticket.problem)
+      .map((problem, list) => "{problem} ({list.size})")
+    text += "\nNot from a stack or wall in the layout: {problems.sorted().join(", ")}.\n"
+  }
+
+  text
+}
+
+fn totals_row(label: Str, list: [Ticket]) -> List<Text> {
+  [label, "{list.size}", money(total_cost(list))]
+}
+
+fn hot_spot_section(built: Estate, found: Findings) -> Text {
+  days = found.reach.days.with_noun("day", "days")
+  floors = found.reach.floors.with_noun("floor", "floors")
+  var text = heading("Hot spots")
+  text += "Complaints on one stack or wall are linked if at most {days} and {floors} apart.\n"
+  text += "A hot spot needs two flats or more. It's a place to inspect, not a diagnosis.\n"
+  if found.spots.is_empty() { return text + "\nNone found.\n" }
+
+  for at, spot in found.spots { text += "\n#{at + 1} {describe_spot(built, found, spot)}" }
+  text
+}
+
+fn describe_spot(built: Estate, found: Findings, spot: HotSpot) -> Text {
+  source = built.sources[spot.source]
+  var body = "{spot.flat_count} flats, {spot.tickets.size} tickets, "
+  body += "HK${money(total_cost(spot.tickets))}, {date_span(spot.tickets)}.\n"
+  body += "{describe_comparison(source, found.comparisons[spot.source])}\n"
+
+  others = spot.other_sources(built, found.reach).map(other => source_name(built.sources[other]))
+  if not others.is_empty() {
+    body += "These tickets fit {others.join(" and ")} just as well.\n"
+  }
+
+  body += "\n" + columns(
+    ["Ticket", "Reported", "Flat", "Problem", "HK$"],
+    [:left, :left, :left, :left, :right],
+    spot.tickets.map(ticket => ticket_row(built, ticket)),
+  )
+
+  "{built.towers[source.tower].name}, {source_name(source)}\n{indented(body)}"
+}
+
+fn ticket_row(built: Estate, ticket: Ticket) -> List<Text> {
+  [ticket.id, "{ticket.reported}", built.flat_name(ticket.flat), ticket.problem, bill(ticket)]
+}
+
+fn describe_comparison(source: Source, comparison: Comparison) -> Text {
+  own = "Flats with complaints: {rate_text(comparison.own)} on this {source.form.name}"
+  similar = comparison.similar else return "{own}, which is the only one of its kind."
+  "{own}, {rate_text(similar)} on similar ones."
+}
+
+fn rate_section(built: Estate, found: Findings) -> Text {
+  rows = List.filled_by(
+    built.sources.size,
+    index => rate_row(built, built.sources[index], found.comparisons[index]),
+  )
+
+  heading("Stacks and walls")
+    + "Flats with a complaint that each may have caused, beside the others of its kind.\n\n"
+    + columns(
+      ["Tower", "Name", "Kind", "Flats", "Similar", "Ratio"],
+      [:left, :left, :left, :right, :right, :right],
+      rows,
+    )
+}
+
+fn rate_row(built: Estate, source: Source, comparison: Comparison) -> List<Text> {
+  [
+    built.towers[source.tower].name,
+    source.name,
+    source.kind,
+    rate_text(comparison.own),
+    comparison.similar.map(rate_text) else "-",
+    comparison.ratio().map(ratio => "{ratio.to_fixed(1)}x") else "-",
+  ]
+}
+
+fn rate_text(rate: Rate) -> Text {
+  percent = F64(100 * rate.complained) / F64(rate.served)
+  "{rate.complained} of {rate.served} ({percent.to_fixed(1)}%)"
+}
+
+fn source_name(source: Source) -> Text { "{source.form.name} {source.name} ({source.kind})" }
+
+fn bill(ticket: Ticket) -> Text { ticket.cost.map(cost => money(cost)) else "not billed" }
+
+fn date_span(by_date: [Ticket]) -> Text {
+  (first, last) = (by_date[0].reported, by_date[by_date.size - 1].reported)
+  if first == last { "on {first}" } else { "from {first} to {last}" }
+}
+
+fn heading(title: Str) -> Text { "{title}\n{"=".repeat(unicode.display_width(title))}\n" }
+
+fn columns(take titles: List<Text>, alignments: [Align], take rows: List<List<Text>>) -> Text {
+  rows.insert(0, titles)
+  unicode.format_table(rows, alignments)
+}
+
+fn indented(text: Str) -> Text {
+  text.lines().map(line => if line.is_empty() { "\n" } else { "   {line}\n" }).join("")
+}
