@@ -3,22 +3,26 @@ import ./estate { Estate }
 import ./grouping { Reach }
 import ./hot_spots { HotSpot }
 import ./rates { Comparison }
+import ./repeats { Repeat }
 import ./tickets { Ticket }
+
+pub data Criteria { reach: Reach, repeat_days: Size }
 
 // Each of `tickets` is in exactly one of `spots`, `separate` and `unexplained`.
 pub data Findings {
-  reach: Reach,
+  criteria: Criteria,
   tickets: List<Ticket>,
   spots: List<HotSpot>,           // ranked
   ranks_by_id: Map<Text, Size>,   // the rank of each ticket's hot spot, from 1
   separate: List<Ticket>,         // on a stack or wall, but in no hot spot
   unexplained: List<Ticket>,      // no stack or wall of the flat may cause the problem
   comparisons: List<Comparison>,  // one for each of `Estate.sources`
+  repeats: List<Repeat>,
 }
 
-pub fn analyze(built: Estate, by_date: [Ticket], reach: Reach) -> Findings {
+pub fn analyze(built: Estate, by_date: [Ticket], criteria: Criteria) -> Findings {
   comparisons = rates.compare(built, by_date)
-  var spots = hot_spots.find(built, by_date, reach)
+  var spots = hot_spots.find(built, by_date, criteria.reach)
   rates.rank(edit spots, comparisons)
   ranks_by_id = index_ranks(spots)
 
@@ -32,7 +36,16 @@ pub fn analyze(built: Estate, by_date: [Ticket], reach: Reach) -> Findings {
     }
   }
 
-  Findings { reach, tickets: by_date, spots, ranks_by_id, separate, unexplained, comparisons }
+  Findings {
+    criteria,
+    tickets: by_date,
+    spots,
+    ranks_by_id,
+    separate,
+    unexplained,
+    comparisons,
+    repeats: repeats.find(by_date, criteria.repeat_days),
+  }
 }
 
 fn index_ranks(spots: [HotSpot]) -> Map<Text, Size> {

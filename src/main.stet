@@ -2,7 +2,7 @@
 import cli
 import io
 import system
-import ./findings
+import ./findings { Criteria }
 import ./grouping { Reach }
 import ./layout
 import ./report
@@ -10,13 +10,18 @@ import ./tickets
 
 // Ranks the shared pipes and walls that may lie behind an estate's repair complaints.
 data Options {
-  layout: cli.File,   // the towers, stacks and walls, as JSON
-  tickets: cli.File,  // the repair tickets and their costs, as CSV
-  days: Size = 30,    // link complaints at most N days apart
-  floors: Size = 1,   // link complaints at most N floors apart
+  layout: cli.File,         // the towers, stacks and walls, as JSON
+  tickets: cli.File,        // the repair tickets and their costs, as CSV
+  days: Size = 30,          // link complaints at most N days apart
+  floors: Size = 1,         // link complaints at most N floors apart
+  repeat_days: Size = 365,  // count a problem that returns within N days of a repair
 }
 
 Options is cli.Cli { layout as "LAYOUT", tickets as "TICKETS" }
+
+fn Options.criteria(self) -> Criteria {
+  Criteria { reach: Reach { days: @days, floors: @floors }, repeat_days: @repeat_days }
+}
 
 data BadFile { name: Text, messages: List<Text> }
 
@@ -32,8 +37,7 @@ fn make_report(options: Options) -> Text {
     fail BadFile { name: options.tickets.text(), messages: e.messages }
   }
 
-  reach = Reach { days: options.days, floors: options.floors }
-  report.render(built, findings.analyze(built, by_date, reach))
+  report.render(built, findings.analyze(built, by_date, options.criteria()))
 }
 
 fn main() -> u8 {

@@ -62,6 +62,19 @@ test "a hot spot comes with its evidence" with scenarios {
   })
 }
 
+test "a repeat repair names the repair and the hot spot" with scenarios {
+  with_tickets(year, () => {
+    expected = """
+      Flat        Problem  Repair  Finished    Days lasted  Next ticket         HK$  Hot spot
+      East 3/F B  ceiling  a       2026-01-03           18  c            not billed  #1
+
+      The repeats cost HK$0.00, which is already in the totals above.
+      """
+    expect printed().contains(expected)
+    expect printed("--repeat-days 17").contains("17 days after a repair.\n\nNone found.")
+  })
+}
+
 test "every stack and wall has its rate" with scenarios {
   with_tickets(year, () => {
     expected = """

@@ -4,10 +4,16 @@ import ./estate { Estate, Source }
 import ./findings { Findings }
 import ./hot_spots { HotSpot }
 import ./rates { Comparison, Rate }
+import ./repeats { Repeat }
 import ./tickets { Ticket, money, total_cost }
 
 pub fn render(built: Estate, found: Findings) -> Text {
-  sections = [summary(built, found), hot_spot_section(built, found), rate_section(built, found)]
+  sections = [
+    summary(built, found),
+    hot_spot_section(built, found),
+    repeat_section(built, found),
+    rate_section(built, found),
+  ]
   sections.join("\n")
 }
 
@@ -48,8 +54,8 @@ fn totals_row(label: Str, list: [Ticket]) -> List<Text> {
 }
 
 fn hot_spot_section(built: Estate, found: Findings) -> Text {
-  days = found.reach.days.with_noun("day", "days")
-  floors = found.reach.floors.with_noun("floor", "floors")
+  days = found.criteria.reach.days.with_noun("day", "days")
+  floors = found.criteria.reach.floors.with_noun("floor", "floors")
   var text = heading("Hot spots")
   text += "Complaints on one stack or wall are linked if at most {days} and {floors} apart.\n"
   text += "A hot spot needs two flats or more. It's a place to inspect, not a diagnosis.\n"
@@ -65,7 +71,8 @@ fn describe_spot(built: Estate, found: Findings, spot: HotSpot) -> Text {
   body += "HK${money(total_cost(spot.tickets))}, {date_span(spot.tickets)}.\n"
   body += "{describe_comparison(source, found.comparisons[spot.source])}\n"
 
-  others = spot.other_sources(built, found.reach).map(other => source_name(built.sources[other]))
+  others =
+    spot.other_sources(built, found.criteria.reach).map(other => source_name(built.sources[other]))
   if not others.is_empty() {
     body += "These tickets fit {others.join(" and ")} just as well.\n"
   }
@@ -87,6 +94,36 @@ fn describe_comparison(source: Source, comparison: Comparison) -> Text {
   own = "Flats with complaints: {rate_text(comparison.own)} on this {source.form.name}"
   similar = comparison.similar else return "{own}, which is the only one of its kind."
   "{own}, {rate_text(similar)} on similar ones."
+}
+
+fn repeat_section(built: Estate, found: Findings) -> Text {
+  days = found.criteria.repeat_days.with_noun("day", "days")
+  var text = heading("Repeat repairs")
+  text += "The same problem in the same flat, within {days} after a repair.\n\n"
+  if found.repeats.is_empty() { return text + "None found.\n" }
+
+  text += columns(
+    ["Flat", "Problem", "Repair", "Finished", "Days lasted", "Next ticket", "HK$", "Hot spot"],
+    [:left, :left, :left, :left, :right, :left, :right],
+    found.repeats.map(repeat => repeat_row(built, found, repeat)),
+  )
+
+  cost = total_cost(found.repeats.map(repeat => repeat.ticket))
+  text + "\nThe repeats cost HK${money(cost)}, which is already in the totals above.\n"
+}
+
+fn repeat_row(built: Estate, found: Findings, repeat: Repeat) -> List<Text> {
+  ticket = repeat.ticket
+  [
+    "{built.towers[ticket.flat.tower].name} {built.flat_name(ticket.flat)}",
+    ticket.problem,
+    repeat.repair.id,
+    "{repeat.repair.finished}",
+    "{repeat.days_lasted()}",
+    ticket.id,
+    bill(ticket),
+    found.ranks_by_id.get(ticket.id).map(rank => "#{rank}") else "-",
+  ]
 }
 
 fn rate_section(built: Estate, found: Findings) -> Text {
