@@ -66,6 +66,13 @@ pub fn Tower.flats_served_by(self, source: Source) -> Int {
 
 pub data Estate { name: Text, tower_names: Names, towers: List<Tower>, sources: List<Source> }
 
+// The positions in `sources` of a tower's stacks and walls.
+pub fn Estate.sources_in(self, tower: Size) -> List<Size> {
+  List<Size>
+    .filled_by(@sources.size, index => index)
+    .filter(index => @sources[index].tower == tower)
+}
+
 // A flat's name within its tower, such as "12/F A".
 pub fn Estate.flat_name(self, flat: Flat) -> Text {
   tower = @towers[flat.tower]

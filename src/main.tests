@@ -99,7 +99,10 @@ test "the options set how close complaints have to be" with scenarios {
 }
 
 test "an estate with no tickets still gets a report" with scenarios {
-  with_tickets([], () => { expect printed().contains("There are no tickets.") })
+  with_tickets([], () => {
+    expect printed().contains("There are no tickets.")
+    expect printed().contains("West\n   Floor  A    S1  HK$\n       2  .    |\n")
+  })
 }
 
 test "a bad or missing file gives no report" with scenarios {

@@ -1,5 +1,6 @@
 // Words the findings for the estate's committee.
 import unicode { Align }
+import ./diagram
 import ./estate { Estate, Source }
 import ./findings { Findings }
 import ./hot_spots { HotSpot }
@@ -13,6 +14,7 @@ pub fn render(built: Estate, found: Findings) -> Text {
     hot_spot_section(built, found),
     repeat_section(built, found),
     rate_section(built, found),
+    tower_section(built, found),
   ]
   sections.join("\n")
 }
@@ -150,6 +152,15 @@ fn rate_row(built: Estate, source: Source, comparison: Comparison) -> List<Text>
     comparison.similar.map(rate_text) else "-",
     comparison.ratio().map(ratio => "{ratio.to_fixed(1)}x") else "-",
   ]
+}
+
+fn tower_section(built: Estate, found: Findings) -> Text {
+  var text = "{heading("Towers")}{diagram.legend}\n"
+  for index, tower in built.towers {
+    text += "\n{tower.name}\n{indented(diagram.draw(built, index, found))}"
+  }
+
+  text
 }
 
 fn rate_text(rate: Rate) -> Text {
