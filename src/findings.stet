@@ -1,4 +1,5 @@
 // Everything that the report says, before it's put into words.
+import time { Date }
 import ./estate { Estate }
 import ./grouping { Reach }
 import ./hot_spots { HotSpot }
@@ -6,12 +7,19 @@ import ./rates { Comparison }
 import ./repeats { Repeat }
 import ./tickets { Ticket }
 
-pub data Criteria { reach: Reach, repeat_days: Size }
+pub data Criteria { reach: Reach, repeat_days: Size, from: Date? = none, to: Date? = none }
+
+fn Criteria.covers(self, ticket: Ticket) -> Bool {
+  if @from is some(first) and ticket.reported < first { return false }
+  if @to is some(last) and ticket.reported > last { return false }
+  true
+}
 
 // Each of `tickets` is in exactly one of `spots`, `separate` and `unexplained`.
 pub data Findings {
   criteria: Criteria,
-  tickets: List<Ticket>,
+  tickets: List<Ticket>,  // those reported in the period
+  outside_period: Int,
   spots: List<HotSpot>,           // ranked
   ranks_by_id: Map<Text, Size>,   // the rank of each ticket's hot spot, from 1
   separate: List<Ticket>,         // on a stack or wall, but in no hot spot
@@ -20,7 +28,9 @@ pub data Findings {
   repeats: List<Repeat>,
 }
 
-pub fn analyze(built: Estate, by_date: [Ticket], criteria: Criteria) -> Findings {
+// `history` has to be in order of date.
+pub fn analyze(built: Estate, history: [Ticket], criteria: Criteria) -> Findings {
+  by_date = history.filter(ticket => criteria.covers(ticket))
   comparisons = rates.compare(built, by_date)
   var spots = hot_spots.find(built, by_date, criteria.reach)
   rates.rank(edit spots, comparisons)
@@ -38,13 +48,16 @@ pub fn analyze(built: Estate, by_date: [Ticket], criteria: Criteria) -> Findings
 
   Findings {
     criteria,
+    outside_period: history.size - by_date.size,
     tickets: by_date,
     spots,
     ranks_by_id,
     separate,
     unexplained,
     comparisons,
-    repeats: repeats.find(by_date, criteria.repeat_days),
+    // A repair from before the period may fail within it.
+    repeats: repeats.find(history, criteria.repeat_days)
+      .filter(repeat => criteria.covers(repeat.ticket)),
   }
 }
 

@@ -2,6 +2,7 @@
 import cli
 import io
 import system
+import time { Date }
 import ./findings { Criteria }
 import ./grouping { Reach }
 import ./layout
@@ -15,12 +16,21 @@ data Options {
   days: Size = 30,          // link complaints at most N days apart
   floors: Size = 1,         // link complaints at most N floors apart
   repeat_days: Size = 365,  // count a problem that returns within N days of a repair
+  from: Date?,              // leave out tickets reported before DATE
+  to: Date?,                // leave out tickets reported after DATE
+} where not (from is some(first) and to is some(last) and first > last), "--from is after --to"
+
+Options is cli.Cli {
+  layout as "LAYOUT", tickets as "TICKETS", from as "--from DATE", to as "--to DATE"
 }
 
-Options is cli.Cli { layout as "LAYOUT", tickets as "TICKETS" }
-
 fn Options.criteria(self) -> Criteria {
-  Criteria { reach: Reach { days: @days, floors: @floors }, repeat_days: @repeat_days }
+  Criteria {
+    reach: Reach { days: @days, floors: @floors },
+    repeat_days: @repeat_days,
+    from: @from,
+    to: @to,
+  }
 }
 
 data BadFile { name: Text, messages: List<Text> }

@@ -98,9 +98,27 @@ test "the options set how close complaints have to be" with scenarios {
   })
 }
 
+test "a period includes both of its ends, and says what it leaves out" with scenarios {
+  with_tickets(year, () => {
+    text = printed("--from 2026-01-11 --to 2026-02-10")
+    expect text.contains("dates: 2 tickets.\nTickets reported from 2026-01-11 to 2026-02-10.")
+    expect text.contains("2 flats, 2 tickets, HK$200.00")
+
+    backwards = run_command("layout tickets --from 2026-01-02 --to 2026-01-01")
+    expect backwards.exit_code == 2 and backwards.stderr.contains("--from is after --to")
+  })
+}
+
+test "a repeat belongs to the period of its complaint, not of its repair" with scenarios {
+  with_tickets(year, () => {
+    expect printed("--from 2026-01-21").contains("East 3/F B  ceiling  a")
+    expect printed("--to 2026-01-20").contains("after a repair.\n\nNone found.")
+  })
+}
+
 test "an estate with no tickets still gets a report" with scenarios {
   with_tickets([], () => {
-    expect printed().contains("There are no tickets.")
+    expect printed().contains("There are no tickets to report on.")
     expect printed().contains("West\n   Floor  A    S1  HK$\n       2  .    |\n")
   })
 }

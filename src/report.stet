@@ -21,7 +21,11 @@ pub fn render(built: Estate, found: Findings) -> Text {
 
 fn summary(built: Estate, found: Findings) -> Text {
   var text = heading("{built.name}: leak hot spots")
-  if found.tickets.is_empty() { return text + "There are no tickets.\n" }
+  if found.outside_period > 0 {
+    text += "Outside the chosen dates: {found.outside_period.with_noun("ticket", "tickets")}.\n"
+  }
+
+  if found.tickets.is_empty() { return text + "There are no tickets to report on.\n" }
 
   text += "Tickets reported {date_span(found.tickets)}.\n\n"
   text += columns(
