@@ -1,4 +1,5 @@
 // These tests run the real main on a simulated machine.
+import random
 import server/scenarios { CommandResult, run_command, write_file }
 import ./fixtures { layout_text, ticket_file }
 
@@ -138,5 +139,21 @@ test "a bad or missing file gives no report" with scenarios {
       exit_code: 1,
       stderr: "leakspots: layout: tower \"East\" is listed twice\n",
     }
+  })
+}
+
+const example_layout: [u8] = embed "../example/layout.json"
+const example_tickets: [u8] = embed "../example/tickets.csv"
+const example_report: [u8] = embed "../example/report.txt"
+
+test "the example gives its saved report, whatever the order of its rows" (seed: u32)
+    with scenarios {
+  text = example_tickets.utf8_lossy()
+  var rows = text.lines(), generator = random.new(seed)
+  generator.shuffle(edit rows[1..])
+  with_tickets([], () => {
+    write_file("layout", example_layout)
+    write_file("tickets", rows.join("\n"))
+    expect printed() == example_report.utf8_lossy()
   })
 }
