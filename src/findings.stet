@@ -30,6 +30,9 @@ pub data Findings {
 
 // `history` has to be in order of date.
 pub fn analyze(built: Estate, history: [Ticket], criteria: Criteria) -> Findings {
+  // No ticket, and so no ticket's cost, belongs to two of the ranked hot spots.
+  claim hot_spots.share_no_ticket(result.spots)
+
   by_date = history.filter(ticket => criteria.covers(ticket))
   comparisons = rates.compare(built, by_date)
   var spots = hot_spots.find(built, by_date, criteria.reach)

@@ -16,6 +16,13 @@ pub type HotSpot {
   }
 
 fn HotSpot.of(source: Size, take group: List<Ticket>) -> HotSpot? {
+  // Two flats are always enough.
+  claim if result is none {
+    every a in old group {
+      every b in old group { a.flat == b.flat }
+    }
+  }
+
   if group.all(ticket => ticket.flat == group[0].flat) { return none }
   HotSpot { source, flat_count: count_flats(group), tickets: group }
 }
@@ -32,26 +39,46 @@ fn candidates(built: Estate, source: Size, by_date: [Ticket], reach: Reach) -> L
     .filter_map(group => HotSpot.of(source, group))
 }
 
+spec fn holders(spots: [HotSpot], id: Text) -> Int {
+  spots.count(spot => spot.tickets.any(ticket => ticket.id == id))
+}
+
+pub spec fn share_no_ticket(spots: [HotSpot]) -> Bool {
+  every id: Text { holders(spots, id) <= 1 }
+}
+
+type Selection { spots: List<HotSpot> = [], taken: Set<Text> = Set() }
+  claim every id: Text {
+    holders(@spots, id) <= if @taken.has(id) { 1 } else { 0 }
+  }
+
+// Returns false, and adds nothing, if one of the tickets is already taken.
+fn Selection.add(edit self, spot: HotSpot) -> Bool {
+  ids = spot.tickets.map(ticket => ticket.id)
+  if ids.any(id => @taken.has(id)) { return false }
+  @taken.extend(ids)
+  @spots.push(spot)
+  true
+}
+
 // Takes the strongest candidate, again and again. One that has lost tickets to a stronger one is
 // grouped afresh, since what's left may no longer be connected, or may all be from one flat.
 pub fn find(built: Estate, by_date: [Ticket], reach: Reach) -> List<HotSpot> {
+  claim share_no_ticket(result)
+
   var waiting = Heap<HotSpot>()
   for source in 0..built.sources.size {
     for spot in candidates(built, source, by_date, reach) { waiting.push(spot, goes_before) }
   }
 
-  var chosen = List<HotSpot>(), taken = Set<Text>()
+  var chosen = Selection {}
   while waiting.pop(goes_before) is some(spot) {
-    if spot.tickets.any(ticket => taken.has(ticket.id)) {
-      left = spot.tickets.filter(ticket => not taken.has(ticket.id))
-      for part in candidates(built, spot.source, left, reach) { waiting.push(part, goes_before) }
-    } else {
-      for ticket in spot.tickets { taken.add(ticket.id) }
-      chosen.push(spot)
-    }
+    if chosen.add(spot) { continue }
+    left = spot.tickets.filter(ticket => not chosen.taken.has(ticket.id))
+    for part in candidates(built, spot.source, left, reach) { waiting.push(part, goes_before) }
   }
 
-  chosen
+  chosen.spots
 }
 
 // The other stacks and walls that would link all of the same tickets. The tickets can't tell them
