@@ -20,3 +20,24 @@
 5. No hot spot is missed: two such complaints from different flats are never both left outside.
 6. No ticket is dropped in silence. It's counted in the report, or the file is refused.
 7. The order of the tickets in the file makes no difference to the report.
+
+## Other rules that a user would notice
+- One bad row refuses the whole file, and every bad row is listed, as far as the CSV can be parsed.
+  A row is bad if it repeats an id, has a negative cost, was repaired before it was reported, or
+  names a flat that the layout lacks. So a ticket for a common area has to be taken out first.
+- A ticket whose problem none of its flat's stacks or walls may cause is in no hot spot or rate. The
+  summary names the problem, and it still counts in the totals, repeat repairs and diagrams.
+- A ticket with no cost adds nothing to a total, and the summary says how many there are.
+- Links make chains, so a hot spot can last longer than `--days`. A flat that keeps calling can join
+  its neighbors' complaints from different months into one.
+- Between groups with equally many flats, a shared ticket goes to the one with more tickets, then to
+  a stack before a wall, then to the first in the layout. Any other stack or wall that would link all
+  of a hot spot's tickets is named with it.
+- A flat counts in the rate of every stack or wall that may have caused its problem, whichever hot
+  spot has the ticket. There's no ratio if similar ones have no complaints. The only one of a kind
+  ranks as if it were average.
+- A repair fails at most once: the repeat is the first call on a later day, and it's blamed on the
+  latest repair before it.
+- `--from` and `--to` cut hot spots and rates off at those dates, but a repeat may still point to a
+  repair from before `--from`.
+- Today's date is never used, so a date in the future is taken as it's written.
