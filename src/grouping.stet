@@ -11,17 +11,20 @@ pub fn may_explain(source: Source, ticket: Ticket) -> Bool {
   source.serves(ticket.flat) and source.problems.has(ticket.problem)
 }
 
-pub fn are_neighbors(source: Source, a: Flat, b: Flat, floors: Size) -> Bool {
+// The claims use this and not `Source.serves`, so that they check that method too.
+spec fn is_on(source: Source, flat: Flat) -> Bool {
+  flat.tower == source.tower
+    and source.columns.has(flat.column)
+    and source.lowest <= flat.level <= source.highest
+}
+
+fn are_neighbors(source: Source, a: Flat, b: Flat, floors: Size) -> Bool {
   // Flats are never joined across towers, or by a stack or wall that misses one of them.
   claim if result { a.tower == b.tower and (a.level - b.level).abs() <= floors }
-  claim if result {
-    every flat in [a, b] {
-      source.columns.has(flat.column) and source.lowest <= flat.level <= source.highest
-    }
-  }
+  claim if result { is_on(source, a) and is_on(source, b) }
 
   // The flat directly above is always a neighbor.
-  claim if source.serves(a) and source.serves(b) and floors >= 1 {
+  claim if is_on(source, a) and is_on(source, b) and floors >= 1 {
     if b.column == a.column and b.level == a.level + 1 { result }
   }
 
