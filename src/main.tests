@@ -63,6 +63,26 @@ test "a hot spot comes with its evidence" with scenarios {
   })
 }
 
+test "every other stack and wall that fits is named" with scenarios {
+  with_tickets(year, () => {
+    write_file("layout", layout_text.replace(`"window", "damp"`, `"window", "ceiling"`))
+    expect printed().contains("fit stack F1 (flush) and wall North (facade) just as well.\n")
+  })
+}
+
+test "a hot spot may last one day, on a wall that has no others like it" with scenarios {
+  with_tickets(["a 0 East 1 A window", "b 0 East 2 A window"], () => {
+    expected = """
+      #1 East, wall North (facade)
+         2 flats, 2 tickets, HK$0.00, on 2026-01-01.
+         Flats with complaints: 2 of 17 (11.8%) on this wall, which is the only one of its kind.
+
+         Ticket
+      """
+    expect printed().contains(expected)
+  })
+}
+
 test "a repeat repair names the repair and the hot spot" with scenarios {
   with_tickets(year, () => {
     expected = """
@@ -107,6 +127,13 @@ test "a period includes both of its ends, and says what it leaves out" with scen
 
     backwards = run_command("layout tickets --from 2026-01-02 --to 2026-01-01")
     expect backwards.exit_code == 2 and backwards.stderr.contains("--from is after --to")
+  })
+}
+
+test "a period cuts the rates off at both ends" with scenarios {
+  with_tickets(year, () => {
+    expect printed("--from 2026-01-12").contains("S1     soil    1 of 11 (9.1%)   1 of 8 (12.5%)")
+    expect printed("--to 2026-02-09").contains("2 of 11 (18.2%) on this stack, 0 of 8 (0.0%) on")
   })
 }
 

@@ -52,3 +52,44 @@ test "on one stack, cost decides, and then age" {
     ]
   ) == ["a b", "f g", "c d e"]
 }
+
+// Ranks two hot spots that differ only in their rates and ids.
+fn first_of(on_s1: Comparison, on_s2: Comparison) -> Text {
+  list = tickets_of([
+    "a 0 East 1 A backflow",
+    "b 0 East 2 A backflow",
+    "c 0 East 1 C backflow",
+    "d 0 East 2 C backflow",
+  ])
+  var spots = hot_spots.find(court(), list, grouping.Reach { days: 30, floors: 1 })
+  rank(edit spots, [on_s1, on_s2])
+  court().sources[spots[0].source].name
+}
+
+fn percents(own: Int, similar: Int?) -> Comparison {
+  Comparison {
+    own: Rate { complained: own, served: 100 },
+    similar: similar.map(complained => Rate { complained, served: 100 }),
+  }
+}
+
+test "a stack stands out by its lead over similar ones, not by its own rate or its ratio" {
+  expect first_of(percents(60, 50), percents(30, 10)) == "S2"
+  expect first_of(percents(10, 1), percents(30, 10)) == "S2"
+  expect first_of(percents(10, 50), percents(10, 20)) == "S2"
+}
+
+test "the only one of a kind ranks as if it were average, whatever its own rate" {
+  alone = percents(each(2, 100), none)
+  expect first_of(alone, percents(21, 20)) == "S2"
+  expect first_of(percents(19, 20), alone) == "S2"
+
+  // It ties with an average one, so the ids decide.
+  expect first_of(alone, percents(20, 20)) == "S1"
+  expect first_of(percents(20, 20), alone) == "S1"
+}
+
+test "equal leads tie, even where subtracting the rates as floats would tell them apart" {
+  expect first_of(percents(30, 10), percents(20, 0)) == "S1"
+  expect first_of(percents(20, 0), percents(30, 10)) == "S1"
+}
