@@ -65,7 +65,8 @@ fn main() -> u8 {
     }
   }
 
-  io.with_stdout(add => add(text)) catch e {
+  // With `io.with_stdout` or a print, a closed pipe would end the program with 141.
+  io.write_stdout(text) catch e {
     return io.report(3, "leakspots: the report is incomplete: {e}")
   }
 

@@ -1,6 +1,6 @@
 // These tests run the real main on a simulated machine.
 import random
-import server/scenarios { CommandResult, run_command, write_file }
+import server/scenarios { CommandResult, run_command, start_command, write_file }
 import ./fixtures { layout_text, ticket_file }
 
 const year: List<Text> = [
@@ -166,6 +166,15 @@ test "a bad or missing file gives no report" with scenarios {
       exit_code: 1,
       stderr: "leakspots: layout: tower \"East\" is listed twice\n",
     }
+  })
+}
+
+test "a report that can't be written ends with 3" with scenarios {
+  with_tickets(year, () => {
+    command = start_command("layout tickets")
+    command.close_output()
+    expect command.wait_for_exit(1s) == 3
+    expect command.stderr().starts_with("leakspots: the report is incomplete: ")
   })
 }
 

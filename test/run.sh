@@ -23,3 +23,12 @@ expect_text err 'no such file or folder'
 
 expect_exit 0 "$PROGRAM" --help
 expect_text out usage
+
+# Every write to /dev/full fails, as on a full disk. Not every system has it.
+if [ -c /dev/full ]; then
+  echo '{"estate": "Empty", "kinds": [], "towers": []}' > layout.json
+  echo 'id,reported,tower,floor,flat,problem,repaired,cost' > tickets.csv
+  expect_exit 0 "$PROGRAM" layout.json tickets.csv
+  expect_exit 3 sh -c '"$PROGRAM" layout.json tickets.csv > /dev/full'
+  expect_text err 'the report is incomplete'
+fi
