@@ -45,8 +45,13 @@ Row is csv.Csv
 pub fn parse(text: Str, built: Estate) -> List<Ticket> {
   var tickets = List<Ticket>(), messages = List<Text>()
   var lines_by_id = Map<Text, Int>(), total: Hkd = 0
-  each_row(text, (line, row) => {
+  each_row(text, (reader, row) => {
+    line = reader.line
     {
+      if quotes_hide_a_row(reader) {
+        fail BadRow { reason: "a quoted cell runs on into another ticket's row" }
+      }
+
       first_line = lines_by_id.get_or_insert(unicode.name_key(row.id), line)
       ticket = row.ticket(built)
       if first_line != line {
@@ -68,7 +73,7 @@ pub fn parse(text: Str, built: Estate) -> List<Ticket> {
   tickets
 }
 
-fn each_row(text: Str, handle: fn(Int, Row)) {
+fn each_row(text: Str, handle: fn(csv.Reader, Row)) {
   var reader = csv.named_reader(text, ',')
   reader.rename_columns(name => unicode.name_key(name))
   missing = csv.column_names<Row>().filter(name => not reader.names.has(name))
@@ -77,8 +82,21 @@ fn each_row(text: Str, handle: fn(Int, Row)) {
   while reader.next() {
     // A spreadsheet saves a blank row as a line of commas.
     if reader.row.all(cell => cell.is_blank()) { continue }
-    handle(reader.line, reader.decode<Row>(csv.RecordOptions { trim_cells: true }))
+    handle(reader, reader.decode<Row>(csv.RecordOptions { trim_cells: true }))
   }
+}
+
+// Two stray quotes, such as ditto marks in a column of remarks, make one valid cell of all that's
+// between them. So this asks whether the row would be several tickets without its quotes.
+fn quotes_hide_a_row(reader: csv.Reader) -> Bool {
+  if not reader.row.any(cell => cell.has('\n')) { return false }
+  reported = reader.names.find("reported") else panic("the header was checked")
+  ticket_count = reader.row.join(",").lines().count(line => {
+    cells = line.split(',').list()
+    cells.size >= reader.names.size and Date.read(cells[reported].trim()) is not none
+  })
+
+  ticket_count > 1
 }
 
 data MissingColumns { names: List<Text> }

@@ -78,6 +78,25 @@ test "every column is needed, in every row" {
   expect errors(header + "T1,2026-03-01\n")[0].contains("line 2")
 }
 
+test "ditto marks in an ignored column can't swallow a ticket" {
+  (first, second) = (good_row.trim(), good_row.trim().replace("T1", "T2"))
+  text = each(
+    "{header.trim()},remarks\n{first},\"\n{second},\"\n",
+    "remarks,{header}\",{first}\n\",{second}\n",
+  )
+  expect errors(text) == ["line 2: a quoted cell runs on into another ticket's row"]
+}
+
+test "remarks may have several lines, with dates and commas" {
+  remarks =
+    "\"called,2026-03-02,no answer\nvisited,2026-03-03,checked A,B,C\nalso A,B,C,D,E,F,G,H,J\""
+  text = each(
+    "{header.trim()},remarks\n{good_row.trim()},{remarks}\n",
+    "remarks,{header}{remarks},{good_row}",
+  )
+  expect parse(text, court()) == parse(header + good_row, court())
+}
+
 test "a damaged row is read or refused, and never dropped" (position: u8, byte: u8) {
   var row = copy good_row.bytes
   row[Int(position) % row.size] = byte
