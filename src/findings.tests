@@ -1,20 +1,29 @@
 // These tests take drawn estates from their two files to the findings.
 import random { Rng }
-import ./fixtures { day }
+import ./fixtures { day, ids }
 import ./layout
+import ./model { Model, Rules }
 import ./report
-import ./sketches { Sketch, day_count, plain_floors }
+import ./sketches { Call, Sketch, day_count, plain_floors }
 
-fn draw_criteria(edit rng: Rng) -> Criteria {
-  Criteria {
-    reach: Reach { days: rng.below(7), floors: rng.below(3) },
+fn draw_rules(edit rng: Rng) -> Rules {
+  Rules {
+    days: rng.below(7),
+    floors: rng.below(3),
     repeat_days: rng.below(12),
-    from: if rng.below(2) == 0 { none } else { day(rng.below(day_count / 2)) },
-    to: if rng.below(2) == 0 { none } else { day(day_count - 1 - rng.below(day_count / 2 + 1)) },
+    first_day: if rng.below(2) == 0 { 0 } else { rng.below(day_count / 2) },
+    last_day: day_count - 1 - if rng.below(2) == 0 { 0 } else { rng.below(day_count / 2 + 1) },
   }
 }
 
-fn analyzed(sketch: Sketch, floors: [Text], criteria: Criteria) -> (Estate, Findings) {
+fn analyzed(sketch: Sketch, floors: [Text], rules: Rules) -> (Estate, Findings) {
+  criteria = Criteria {
+    reach: Reach { days: rules.days, floors: rules.floors },
+    repeat_days: rules.repeat_days,
+    from: if rules.first_day == 0 { none } else { day(rules.first_day) },
+    to: if rules.last_day == day_count - 1 { none } else { day(rules.last_day) },
+  }
+
   built = layout.parse(sketch.layout_file(floors))
   found = analyze(built, tickets.parse(sketch.ticket_file(floors), built), criteria)
   (built, found)
@@ -24,24 +33,99 @@ const other_floors: List<Text> = [
   "G", "1", "2", "3", "5", "10", "12", "12A", "15", "88", "R", "天台",
 ]
 
-test "renaming the floors, in the same physical order, changes no finding" (seed: u32) {
-  var rng = random.new(seed), renamed = copy other_floors
-  sketch = sketches.draw(edit rng)
-  criteria = draw_criteria(edit rng)
-  rng.shuffle(edit renamed)
-  expect analyzed(sketch, renamed, criteria).1 == analyzed(sketch, plain_floors, criteria).1
+fn draw_floor_names(edit rng: Rng) -> List<Text> {
+  var names = copy other_floors
+  rng.shuffle(edit names)
+  names
 }
 
-fn report_on(sketch: Sketch, criteria: Criteria) -> Text {
-  (built, found) = analyzed(sketch, plain_floors, criteria)
+test "renaming the floors, in the same physical order, changes no finding" (seed: u32) {
+  var rng = random.new(seed)
+  sketch = sketches.draw(edit rng)
+  rules = draw_rules(edit rng)
+  renamed = draw_floor_names(edit rng)
+  expect analyzed(sketch, renamed, rules).1 == analyzed(sketch, plain_floors, rules).1
+}
+
+fn report_on(sketch: Sketch, rules: Rules) -> Text {
+  (built, found) = analyzed(sketch, plain_floors, rules)
   report.render(built, found)
 }
 
 test "shuffling the rows changes nothing in the report" (seed: u32) {
   var rng = random.new(seed)
   var sketch = sketches.draw(edit rng)
-  criteria = draw_criteria(edit rng)
-  before = report_on(sketch, criteria)
+  rules = draw_rules(edit rng)
+  before = report_on(sketch, rules)
   rng.shuffle(edit sketch.calls)
-  expect report_on(sketch, criteria) == before
+  expect report_on(sketch, rules) == before
+}
+
+// What the program finds on a drawn estate, and the model of the same one.
+fn drawn_case(seed: u32) -> (Estate, Findings, Model) {
+  var rng = random.new(seed)
+  sketch = sketches.draw(edit rng)
+  rules = draw_rules(edit rng)
+  (built, found) = analyzed(sketch, draw_floor_names(edit rng), rules)
+  (built, found, Model { sketch, rules })
+}
+
+fn expect_same(list: [Ticket], calls: [Call]) {
+  expect ids(list) == calls.map(call => call.id).join(" ")
+  expect tickets.total_cost(list).units == 100 * model.dollars(calls)
+}
+
+test "the ranked hot spots and the summary's rows are those of the model" (seed: u32) {
+  (built, found, plain) = drawn_case(seed)
+  spots = plain.ranked_spots()
+  expect found.spots.size == spots.size
+  for at, spot in found.spots {
+    expect_same(spot.tickets, spots[at].calls)
+    expect spot.source == spots[at].run and spot.flat_count == spots[at].flat_count()
+    expect spot.other_sources(built, found.criteria.reach) == plain.other_runs(spots[at])
+    expect spot.tickets.all(ticket => found.ranks_by_id.get(ticket.id) == at + 1)
+  }
+
+  rest = plain.calls().filter(call => not spots.any(spot => spot.calls.has(call)))
+  expect_same(found.separate, rest.filter(call => plain.is_explained(call)))
+  expect_same(found.unexplained, rest.filter(call => not plain.is_explained(call)))
+  expect_same(found.tickets, plain.calls())
+  expect found.outside_period == plain.sketch.calls.size - plain.calls().size
+}
+
+test "the rates are those of the model" (seed: u32) {
+  (_, found, plain) = drawn_case(seed)
+  expect found.comparisons.size == plain.sketch.runs.size
+  for run, comparison in found.comparisons {
+    own = plain.own_share(run)
+    expect (comparison.own.complained, comparison.own.served) == (own.complained, own.served)
+    expect comparison.similar.map(rate => (rate.complained, rate.served))
+      == plain.similar_share(run).map(share => (share.complained, share.served))
+  }
+}
+
+test "the repeat repairs are those of the model" (seed: u32) {
+  (_, found, plain) = drawn_case(seed)
+  expect found.repeats.map(each => "{each.repair.id} {each.ticket.id} {each.days_lasted()}")
+    == plain.relapses().map(each => "{each.repair.id} {each.call.id} {each.days_lasted}")
+}
+
+// The tests above would pass on estates where nothing happens.
+test "drawn estates often have close ranks, other fits and repeats" {
+  var close_ranks = 0, other_fits = 0, repeated = 0
+  for seed in 0..50 {
+    (built, found, _) = drawn_case(u32(seed))
+    spots = found.spots
+    if spots.any(a => spots.any(b => a.flat_count == b.flat_count and a.source != b.source)) {
+      close_ranks += 1
+    }
+
+    if spots.any(spot => spot.other_sources(built, found.criteria.reach).size > 0) {
+      other_fits += 1
+    }
+
+    if not found.repeats.is_empty() { repeated += 1 }
+  }
+
+  expect close_ranks >= 10 and other_fits >= 10 and repeated >= 10
 }

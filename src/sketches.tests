@@ -39,7 +39,7 @@ pub fn draw(edit rng: Rng) -> Sketch {
 
   problems_by_kind =
     List.filled_by(kind_count, _ => draw_numbers(edit rng, problem_count, rng.below(problem_count)))
-  calls = List.filled_by(rng.below(50), number => draw_call(edit rng, "t{number}", homes))
+  calls = List.filled_by(rng.below(100), number => draw_call(edit rng, "t{number}", homes))
   Sketch { heights, homes, problems_by_kind, runs, calls }
 }
 
