@@ -15,6 +15,9 @@ pub type HotSpot {
     any b in @tickets { a.flat != b.flat }
   }
 
+  // The number that's printed, and that decides the rank, counts each flat once.
+  claim @flat_count == different_flats(@tickets).size and @flat_count >= 2
+
 fn HotSpot.of(source: Size, take group: List<Ticket>) -> HotSpot? {
   // Two flats are always enough.
   claim if result is none {
@@ -27,7 +30,24 @@ fn HotSpot.of(source: Size, take group: List<Ticket>) -> HotSpot? {
   HotSpot { source, flat_count: count_flats(group), tickets: group }
 }
 
-pub fn count_flats(list: [Ticket]) -> Size { Set<Flat>.of(list.map(ticket => ticket.flat)).size }
+pub spec fn different_flats(list: [Ticket]) -> [Flat] {
+  claim result.all_distinct(flat => flat)
+  claim every ticket in list { result.has(ticket.flat) }
+  claim every flat in result { list.any(ticket => ticket.flat == flat) }
+
+  last = list.last() else return []
+  earlier = different_flats(list[..list.size - 1])
+  if earlier.has(last.flat) { earlier } else { earlier + [last.flat] }
+}
+
+pub fn count_flats(list: [Ticket]) -> Size {
+  claim result == different_flats(list).size
+
+  flats = Set<Flat>.of(list.map(ticket => ticket.flat))
+  proof pigeonhole(flats.keys(), flat => flat, different_flats(list))
+  proof pigeonhole(different_flats(list), flat => flat, flats.keys())
+  flats.size
+}
 
 // More flats win a contested ticket, then more tickets, and then the layout's order.
 fn goes_before(a: HotSpot, b: HotSpot) -> Bool {
