@@ -22,6 +22,17 @@ pub fn total_cost(tickets: [Ticket]) -> Hkd { tickets.sum(ticket => ticket.bille
 
 pub fn money(amount: Hkd) -> Text { amount.text().with_commas() }
 
+// In order of date, and with no id twice. The hot spots are only right for such a list.
+pub spec fn are_in_order(list: [Ticket]) -> Bool {
+  every later in 0..list.size {
+    every earlier in 0..later { may_precede(list[earlier], list[later]) }
+  }
+}
+
+pub spec fn may_precede(a: Ticket, b: Ticket) -> Bool {
+  a.id != b.id and time.epoch_day(a.reported) <= time.epoch_day(b.reported)
+}
+
 // Everything that's wrong with a file, so that the office can mend it all at once.
 pub data TicketErrors { messages: List<Text> }
 
@@ -43,18 +54,25 @@ Row is csv.Csv
 // Returns the tickets in order of date and then id, so that nothing later depends on the order of
 // the rows. Their total cost is known to fit in an Hkd.
 pub fn parse(text: Str, built: Estate) -> List<Ticket> {
+  claim if succeeds { are_in_order(result) }
+
   var tickets = List<Ticket>(), messages = List<Text>()
   var lines_by_id = Map<Text, Int>(), total: Hkd = 0
   each_row(text, (reader, row) => {
+    invariant tickets.all_distinct(ticket => ticket.id)
+    invariant every ticket in tickets { lines_by_id.has(unicode.name_key(ticket.id)) }
+
     line = reader.line
     {
       if quotes_hide_a_row(reader) {
         fail BadRow { reason: "a quoted cell runs on into another ticket's row" }
       }
 
-      first_line = lines_by_id.get_or_insert(unicode.name_key(row.id), line)
+      key = unicode.name_key(unicode.trim(row.id))
+      is_repeated = lines_by_id.has(key)
+      first_line = lines_by_id.get_or_insert(key, line)
       ticket = row.ticket(built)
-      if first_line != line {
+      if is_repeated {
         fail BadRow { reason: "{ticket.id} is also on line {first_line}" }
       }
 
