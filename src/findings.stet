@@ -28,8 +28,9 @@ pub data Findings {
   repeats: List<Repeat>,
 }
 
-// `history` has to be in order of date.
 pub fn analyze(built: Estate, history: [Ticket], criteria: Criteria) -> Findings {
+  proved require tickets.are_in_order(history)
+
   // No ticket, and so no ticket's cost, belongs to two of the ranked hot spots.
   claim hot_spots.share_no_ticket(result.spots)
 

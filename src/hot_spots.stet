@@ -1,10 +1,9 @@
 // Chooses the hot spots among the groups of all the stacks and walls, which may overlap.
 import ./estate { Estate, Flat }
 import ./grouping { Reach }
-import ./tickets { Ticket }
+import ./tickets { Ticket, are_in_order }
 
-// Linked complaints that may have one cause. `source` is a position in `Estate.sources`, and the
-// tickets are in order of date.
+// Linked complaints that may have one cause. `source` is a position in `Estate.sources`.
 pub type HotSpot {
   pub readonly source: Size,
   pub readonly tickets: List<Ticket>,
@@ -18,7 +17,11 @@ pub type HotSpot {
   // The number that's printed, and that decides the rank, counts each flat once.
   claim @flat_count == different_flats(@tickets).size and @flat_count >= 2
 
+  claim are_in_order(@tickets)
+
 fn HotSpot.of(source: Size, take group: List<Ticket>) -> HotSpot? {
+  proved require are_in_order(group)
+
   // Two flats are always enough.
   claim if result is none {
     every a in old group {
@@ -55,6 +58,8 @@ fn goes_before(a: HotSpot, b: HotSpot) -> Bool {
 }
 
 fn candidates(built: Estate, source: Size, by_date: [Ticket], reach: Reach) -> List<HotSpot> {
+  proved require are_in_order(by_date)
+
   grouping.linked_groups(built.sources[source], by_date, reach)
     .filter_map(group => HotSpot.of(source, group))
 }
@@ -84,6 +89,7 @@ fn Selection.add(edit self, spot: HotSpot) -> Bool {
 // Takes the strongest candidate, again and again. One that has lost tickets to a stronger one is
 // grouped afresh, since what's left may no longer be connected, or may all be from one flat.
 pub fn find(built: Estate, by_date: [Ticket], reach: Reach) -> List<HotSpot> {
+  proved require are_in_order(by_date)
   claim share_no_ticket(result)
 
   var waiting = Heap<HotSpot>()
