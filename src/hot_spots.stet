@@ -1,5 +1,7 @@
 // Chooses the hot spots among the groups of all the stacks and walls, which may overlap.
-import ./estate { Estate, Flat }
+part proofs/hot_spots
+
+import ./estate { Estate, Flat, Source }
 import ./grouping { Reach }
 import ./tickets { Ticket, are_in_order }
 
@@ -21,6 +23,8 @@ pub type HotSpot {
 
 fn HotSpot.of(source: Size, take group: List<Ticket>) -> HotSpot? {
   proved require are_in_order(group)
+
+  claim if result is some(spot) { spot.source == source and spot.tickets == old group }
 
   // Two flats are always enough.
   claim if result is none {
@@ -57,11 +61,41 @@ fn goes_before(a: HotSpot, b: HotSpot) -> Bool {
   (b.flat_count, b.tickets.size, a.source) < (a.flat_count, a.tickets.size, b.source)
 }
 
+// The tickets are all from `list`, on the hot spot's own stack or wall, and joined by links.
+pub spec fn HotSpot.rests_on(self, list: [Ticket], built: Estate, reach: Reach) -> Bool {
+  opaque
+
+  @source < built.sources.size
+    and grouping.is_group_of(list, built.sources[@source], @tickets, reach)
+}
+
+// The two tickets would make a hot spot by themselves.
+pub spec fn are_a_pair(source: Source, a: Ticket, b: Ticket, reach: Reach) -> Bool {
+  a.flat != b.flat and grouping.is_link(source, a, b, reach)
+}
+
 fn candidates(built: Estate, source: Size, by_date: [Ticket], reach: Reach) -> List<HotSpot> {
   proved require are_in_order(by_date)
+  claim every spot in result { spot.rests_on(by_date, built, reach) }
+  claim every a in by_date {
+    every b in by_date {
+      if are_a_pair(built.sources[source], a, b, reach) { keep_together(result, source, a, b) }
+    }
+  }
 
-  grouping.linked_groups(built.sources[source], by_date, reach)
-    .filter_map(group => HotSpot.of(source, group))
+  groups = grouping.linked_groups(built.sources[source], by_date, reach)
+  spots = groups.filter_map(group => HotSpot.of(source, group))
+  prove every group in groups {
+    every a in group {
+      every b in group {
+        if a.flat != b.flat { keep_together(spots, source, a, b) }
+      }
+    }
+  } by {
+    prove HotSpot.of(source, group) is some(spot) and spots.has(spot)
+  }
+
+  spots
 }
 
 spec fn holders(spots: [HotSpot], id: Text) -> Int {
@@ -72,13 +106,30 @@ pub spec fn share_no_ticket(spots: [HotSpot]) -> Bool {
   every id: Text { holders(spots, id) <= 1 }
 }
 
+// No two linked complaints from different flats are both outside the hot spots.
+pub spec fn miss_no_pair(spots: [HotSpot], list: [Ticket], built: Estate, reach: Reach) -> Bool {
+  every source in built.sources {
+    every a in list {
+      every b in list {
+        if are_a_pair(source, a, b, reach) { holders(spots, a.id) > 0 or holders(spots, b.id) > 0 }
+      }
+    }
+  }
+}
+
 type Selection { spots: List<HotSpot> = [], taken: Set<Text> = Set() }
   claim every id: Text {
-    holders(@spots, id) <= if @taken.has(id) { 1 } else { 0 }
+    holders(@spots, id) == if @taken.has(id) { 1 } else { 0 }
   }
 
 // Returns false, and adds nothing, if one of the tickets is already taken.
 fn Selection.add(edit self, spot: HotSpot) -> Bool {
+  claim @spots == if result { old @spots + [spot] } else { old @spots }
+  claim every id: Text {
+    @taken.has(id)
+      == ((old @taken).has(id) or (result and spot.tickets.any(ticket => ticket.id == id)))
+  }
+
   ids = spot.tickets.map(ticket => ticket.id)
   if ids.any(id => @taken.has(id)) { return false }
   @taken.extend(ids)
@@ -91,20 +142,56 @@ fn Selection.add(edit self, spot: HotSpot) -> Bool {
 pub fn find(built: Estate, by_date: [Ticket], reach: Reach) -> List<HotSpot> {
   proved require are_in_order(by_date)
   claim share_no_ticket(result)
+  claim every spot in result { spot.rests_on(by_date, built, reach) }
+  claim miss_no_pair(result, by_date, built, reach)
 
-  var waiting = Heap<HotSpot>()
+  spec search = Search { list: by_date, built, reach }
+  var waiting = Heap<HotSpot>(), chosen = Selection {}
   for source in 0..built.sources.size {
-    for spot in candidates(built, source, by_date, reach) { waiting.push(spot, goes_before) }
+    invariant search.supports(waiting.items())
+    invariant every done in 0..source { search.keeps_pairs(done, chosen.taken, waiting.items()) }
+
+    enqueue(edit waiting, candidates(built, source, by_date, reach))
+    prove search.keeps_pairs(source, chosen.taken, waiting.items())
   }
 
-  var chosen = Selection {}
-  while waiting.pop(goes_before) is some(spot) {
-    if chosen.add(spot) { continue }
-    left = spot.tickets.filter(ticket => not chosen.taken.has(ticket.id))
-    for part in candidates(built, spot.source, left, reach) { waiting.push(part, goes_before) }
-  }
+  loop {
+    invariant search.supports(waiting.items()) and search.supports(chosen.spots)
+    invariant every source in 0..built.sources.size {
+      search.keeps_pairs(source, chosen.taken, waiting.items())
+    }
 
-  chosen.spots
+    spec before = waiting.items()
+    spec taken = chosen.taken
+    spot = waiting.pop(goes_before) else return chosen.spots
+    prove spot.rests_on(by_date, built, reach)
+    prove every other in before { other == spot or waiting.items().has(other) }
+    if not chosen.add(spot) {
+      left = spot.tickets.filter(ticket => not chosen.taken.has(ticket.id))
+      parts = candidates(built, spot.source, left, reach)
+      proof parts_are_supported(search, spot, left, parts)
+      prove every ticket in spot.tickets { chosen.taken.has(ticket.id) or left.has(ticket) }
+      prove search.keeps_pairs_of(spot, chosen.taken, parts)
+      spec added = parts
+      enqueue(edit waiting, parts)
+      proof more_candidates_keep_pairs(search, spot, chosen.taken, added, waiting.items())
+    }
+
+    prove search.keeps_pairs_of(spot, chosen.taken, waiting.items())
+    proof replacing_keeps_pairs(search, spot, taken, chosen.taken, before, waiting.items())
+  }
+}
+
+fn enqueue(edit waiting: Heap<HotSpot>, take spots: List<HotSpot>) {
+  claim every spot in waiting.items() { (old waiting).items().has(spot) or (old spots).has(spot) }
+  claim every spot in (old waiting).items() { waiting.items().has(spot) }
+  claim every spot in old spots { waiting.items().has(spot) }
+
+  for at, spot in take spots {
+    invariant is_permutation(waiting.items(), (old waiting).items() + (old spots)[..at])
+
+    waiting.push(spot, goes_before)
+  }
 }
 
 // The other stacks and walls that would link all of the same tickets. The tickets can't tell them
