@@ -1,13 +1,19 @@
 // Everything that the report says, before it's put into words.
+part proofs/findings
+
 import time { Date }
 import ./estate { Estate }
 import ./grouping { Reach }
-import ./hot_spots { HotSpot }
+import ./hot_spots { HotSpot, holders }
 import ./rates { Comparison }
 import ./repeats { Repeat }
-import ./tickets { Ticket }
+import ./tickets { Ticket, are_in_order, cents }
 
 pub data Criteria { reach: Reach, repeat_days: Size, from: Date? = none, to: Date? = none }
+
+spec fn is_in_period(criteria: Criteria, ticket: Ticket) -> Bool {
+  (criteria.from else ticket.reported) <= ticket.reported <= (criteria.to else ticket.reported)
+}
 
 fn Criteria.covers(self, ticket: Ticket) -> Bool {
   if @from is some(first) and ticket.reported < first { return false }
@@ -28,27 +34,50 @@ pub data Findings {
   repeats: List<Repeat>,
 }
 
+spec fn tickets_in(spots: [HotSpot]) -> [Ticket] { spots.flat_map(spot => spot.tickets) }
+
 pub fn analyze(built: Estate, history: [Ticket], criteria: Criteria) -> Findings {
-  proved require tickets.are_in_order(history)
+  proved require are_in_order(history)
+
+  // Each ticket that was read is either reported on, or counted as outside the period.
+  claim result.tickets == history.filter(ticket => is_in_period(criteria, ticket))
+  claim result.outside_period == history.count(ticket => not is_in_period(criteria, ticket))
 
   // No ticket, and so no ticket's cost, belongs to two of the ranked hot spots.
   claim hot_spots.share_no_ticket(result.spots)
+
+  // No hot spot is made up, and none is missed.
+  claim every spot in result.spots { spot.rests_on(result.tickets, built, criteria.reach) }
+  claim hot_spots.miss_no_pair(result.spots, result.tickets, built, criteria.reach)
+
+  // Each ticket is in exactly one of the summary's three rows, and in the right one.
+  claim is_permutation(
+    tickets_in(result.spots) + result.separate + result.unexplained,
+    result.tickets,
+  )
+  claim result.separate.all(ticket => has_source(built, ticket))
+  claim result.unexplained.all(ticket => not has_source(built, ticket))
+
+  // The costs add up to the total, and the hot spots are never blamed for more than was billed.
+  claim result.spots.sum(spot => cents(spot.tickets))
+      + cents(result.separate)
+      + cents(result.unexplained)
+    == cents(result.tickets)
+  claim result.spots.sum(spot => cents(spot.tickets)) <= cents(history)
 
   by_date = history.filter(ticket => criteria.covers(ticket))
   comparisons = rates.compare(built, by_date)
   var spots = hot_spots.find(built, by_date, criteria.reach)
   rates.rank(edit spots, comparisons)
   ranks_by_id = index_ranks(spots)
+  (separate, unexplained) = split_unranked(built, by_date, ranks_by_id)
 
-  var separate = List<Ticket>(), unexplained = List<Ticket>()
-  for ticket in by_date {
-    if ranks_by_id.has(ticket.id) { continue }
-    if built.sources.any(source => grouping.may_explain(source, ticket)) {
-      separate.push(ticket)
-    } else {
-      unexplained.push(ticket)
-    }
-  }
+  prove hot_spots.share_no_ticket(spots)
+  prove every spot in spots { spot.rests_on(by_date, built, criteria.reach) }
+  proof rows_share_out(spots, separate + unexplained, by_date)
+  proof costs_add_up(spots)
+  prove cents(tickets_in(spots) + (separate + unexplained)) == cents(by_date)
+  prove cents(by_date) <= cents(history)
 
   Findings {
     criteria,
@@ -66,10 +95,50 @@ pub fn analyze(built: Estate, history: [Ticket], criteria: Criteria) -> Findings
 }
 
 fn index_ranks(spots: [HotSpot]) -> Map<Text, Size> {
+  claim every id: Text { result.has(id) == (holders(spots, id) > 0) }
+
   var ranks_by_id = Map<Text, Size>()
   for at, spot in spots {
+    invariant every id: Text { ranks_by_id.has(id) == (holders(spots[..at], id) > 0) }
+
     for ticket in spot.tickets { ranks_by_id[ticket.id] = at + 1 }
   }
 
   ranks_by_id
+}
+
+spec fn has_source(built: Estate, ticket: Ticket) -> Bool {
+  built.sources.any(source => grouping.fits(source, ticket))
+}
+
+// Of the tickets in no hot spot, returns those that a stack or wall may explain, and the others.
+fn split_unranked(
+  built: Estate,
+  list: [Ticket],
+  ranks_by_id: Map<Text, Size>,
+) -> (List<Ticket>, List<Ticket>) {
+  claim every ticket: Ticket {
+    (result.0 + result.1).count_of(ticket)
+      == if ranks_by_id.has(ticket.id) { 0 } else { list.count_of(ticket) }
+  }
+
+  claim result.0.all(ticket => has_source(built, ticket))
+  claim result.1.all(ticket => not has_source(built, ticket))
+
+  var separate = List<Ticket>(), unexplained = List<Ticket>()
+  for at, ticket in list {
+    invariant every other: Ticket {
+      separate.count_of(other) + unexplained.count_of(other)
+        == if ranks_by_id.has(other.id) { 0 } else { list[..at].count_of(other) }
+    }
+
+    if ranks_by_id.has(ticket.id) { continue }
+    if built.sources.any(source => grouping.may_explain(source, ticket)) {
+      separate.push(ticket)
+    } else {
+      unexplained.push(ticket)
+    }
+  }
+
+  (separate, unexplained)
 }

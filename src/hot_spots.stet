@@ -98,7 +98,7 @@ fn candidates(built: Estate, source: Size, by_date: [Ticket], reach: Reach) -> L
   spots
 }
 
-spec fn holders(spots: [HotSpot], id: Text) -> Int {
+pub spec fn holders(spots: [HotSpot], id: Text) -> Int {
   spots.count(spot => spot.tickets.any(ticket => ticket.id == id))
 }
 

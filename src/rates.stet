@@ -57,6 +57,8 @@ fn Comparison.excess(self) -> F64 {
 
 // Sorts by the number of flats, then by how far the source stands out, then by cost, then by age.
 pub fn rank(edit spots: List<HotSpot>, comparisons: [Comparison]) {
+  claim is_permutation(spots, old spots)
+
   spots.sort_by(
     spot => (
       -spot.flat_count,

@@ -18,7 +18,16 @@ pub data Ticket {
 
 pub fn Ticket.billed(self) -> Cost { @cost else 0 }
 
-pub fn total_cost(tickets: [Ticket]) -> Hkd { tickets.sum(ticket => ticket.billed()) }
+// The claims use this and not `total_cost`, so that they check that function too.
+pub spec fn cents(list: [Ticket]) -> Int {
+  list.sum(ticket => if ticket.cost is some(cost) { cost.units } else { 0 })
+}
+
+pub fn total_cost(tickets: [Ticket]) -> Hkd {
+  claim result.units == cents(tickets)
+
+  tickets.sum(ticket => ticket.billed())
+}
 
 pub fn money(amount: Hkd) -> Text { amount.text().with_commas() }
 
