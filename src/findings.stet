@@ -65,6 +65,16 @@ pub fn analyze(built: Estate, history: [Ticket], criteria: Criteria) -> Findings
     == cents(result.tickets)
   claim result.spots.sum(spot => cents(spot.tickets)) <= cents(history)
 
+  // No cost, rate or number of calls lifts a hot spot above one with more flats.
+  claim every at in 1..result.spots.size {
+    result.spots[at - 1].flat_count >= result.spots[at].flat_count
+  }
+
+  // A rate counts each flat once, and only for a complaint in the period.
+  claim every index, source in built.sources {
+    result.comparisons[index].own.complained == rates.complaining_flats(source, result.tickets)
+  }
+
   by_date = history.filter(ticket => criteria.covers(ticket))
   comparisons = rates.compare(built, by_date)
   var spots = hot_spots.find(built, by_date, criteria.reach)

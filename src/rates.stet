@@ -11,7 +11,13 @@ pub data Rate { complained: Int, served: Int }
 // `similar` pools the other sources of the same kind. It's none if there are no others.
 pub data Comparison { own: Rate, similar: Rate? }
 
+pub spec fn complaining_flats(source: Source, list: [Ticket]) -> Int {
+  hot_spots.different_flats(list.filter(ticket => grouping.fits(source, ticket))).size
+}
+
 fn rate_of(built: Estate, source: Source, list: [Ticket]) -> Rate {
+  claim result.complained == complaining_flats(source, list)
+
   Rate {
     complained: hot_spots.count_flats(list.filter(ticket => grouping.may_explain(source, ticket))),
     served: built.towers[source.tower].flats_served_by(source),
@@ -20,6 +26,11 @@ fn rate_of(built: Estate, source: Source, list: [Ticket]) -> Rate {
 
 // Returns a comparison for each of `Estate.sources`.
 pub fn compare(built: Estate, list: [Ticket]) -> List<Comparison> {
+  claim result.size == built.sources.size
+  claim every index, source in built.sources {
+    result[index].own.complained == complaining_flats(source, list)
+  }
+
   rates = built.sources.map(source => rate_of(built, source, list))
   var totals = Map<Text, Rate>()
   for index, source in built.sources {
@@ -58,14 +69,18 @@ fn Comparison.excess(self) -> F64 {
 // Sorts by the number of flats, then by how far the source stands out, then by cost, then by age.
 pub fn rank(edit spots: List<HotSpot>, comparisons: [Comparison]) {
   claim is_permutation(spots, old spots)
+  claim every at in 1..spots.size { spots[at - 1].flat_count >= spots[at].flat_count }
 
   spots.sort_by(
     spot => (
-      -spot.flat_count,
       -comparisons[spot.source].excess(),
       -tickets.total_cost(spot.tickets),
       spot.tickets[0].reported,
       spot.tickets[0].id[..],
     )
   )
+
+  // Sorts are stable, so the order above breaks this one's ties. It's a sort of its own because a
+  // key that holds a NaN goes last, whatever its first part is.
+  spots.sort_by(spot => -spot.flat_count)
 }
