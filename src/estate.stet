@@ -15,6 +15,15 @@ pub fn Names.new() -> Names { Names {} }
 
 // Returns false if the name is already there.
 pub fn Names.add(edit self, name: Str) -> Bool {
+  claim result == ((old self).find(name) is none)
+  claim if result {
+    @find(name) == old @list.size and @list.size == old @list.size + 1
+  }
+
+  claim every other: Text {
+    if (old self).find(other) is some(position) { @find(other) == position }
+  }
+
   if @find(name) is not none { return false }
   @positions[unicode.name_key(name)] = @list.size
   @list.push(unicode.trim(name))

@@ -46,6 +46,11 @@ pub fn parse(text: Str) -> Estate {
 }
 
 fn build_tower(entry: TowerEntry) -> Tower {
+  // A floor's level is its place in the layout's list, whatever its name is.
+  claim if succeeds {
+    every level, name in entry.floors { result.floors.find(name) == level }
+  }
+
   floors = unique_names("floor", entry.floors)
   columns = unique_names("flat", entry.flats)
   var columns_by_level = List.filled(floors.list.size, find_columns(columns, entry.flats))
@@ -103,8 +108,15 @@ fn find(what: Str, names: Names, name: Str) -> Size {
 }
 
 fn unique_names(what: Str, list: [Text]) -> Names {
+  claim if succeeds {
+    every position, name in list { result.find(name) == position }
+  }
+
   var names = Names.new()
-  for name in list {
+  for at, name in list {
+    invariant names.list.size == at
+    invariant every position in 0..at { names.find(list[position]) == position }
+
     if not names.add(name) {
       fail LayoutError { message: "{what} \"{name}\" is listed twice" }
     }

@@ -150,6 +150,13 @@ fn Row.ticket(self, built: Estate) -> Ticket {
 }
 
 fn Row.find_flat(self, built: Estate) -> Flat {
+  // A ticket is put where the layout has its tower, floor and flat.
+  claim if succeeds {
+    built.tower_names.find(@tower) == result.tower
+      and built.towers[result.tower].floors.find(@floor) == result.level
+      and built.towers[result.tower].columns.find(@flat) == result.column
+  }
+
   index = built.tower_names.find(@tower)
     else fail BadRow { reason: "there is no tower \"{@tower}\"" }
   tower = built.towers[index]
