@@ -46,6 +46,19 @@ test "the summary counts every ticket and dollar once" with scenarios {
   })
 }
 
+test "the summary counts unbilled tickets outside hot spots, and each odd problem" with scenarios {
+  lines: List<Text> = [
+    "a 0 East 1 A noise",
+    "b 1 East 2 A lock",
+    "c 2 East 3 A lock - 0",
+    "d 3 West 1 A ceiling",
+  ]
+  with_tickets(lines, () => {
+    expect printed().contains("Not billed yet: 3 tickets.\n")
+    expect printed().contains("in the layout: lock (2), noise (1).\n")
+  })
+}
+
 test "a hot spot comes with its evidence" with scenarios {
   with_tickets(year, () => {
     expected = """
@@ -119,6 +132,21 @@ test "the options set how close complaints have to be" with scenarios {
   })
 }
 
+test "--floors 2 reaches past a refuge floor, and the report says so" with scenarios {
+  with_tickets(["a 0 East 6 A ceiling", "b 1 East 7 A ceiling"], () => {
+    expect printed().contains("not a diagnosis.\n\nNone found.")
+    text = printed("--floors 2 --days 1")
+    expect text.contains("at most 1 day and 2 floors apart") and text.contains("#1 East")
+  })
+}
+
+test "a period may be a single day" with scenarios {
+  with_tickets(year[..2], () => {
+    expect printed("--from 2026-01-11 --to 2026-01-11")
+      .contains("Outside the chosen dates: 1 ticket.\nTickets reported on 2026-01-11.")
+  })
+}
+
 test "a period includes both of its ends, and says what it leaves out" with scenarios {
   with_tickets(year, () => {
     text = printed("--from 2026-01-11 --to 2026-02-10")
@@ -166,6 +194,17 @@ test "a bad or missing file gives no report" with scenarios {
       exit_code: 1,
       stderr: "leakspots: layout: tower \"East\" is listed twice\n",
     }
+  })
+}
+
+test "every bad row is printed, up to one that can't be parsed" with scenarios {
+  with_tickets(["a 0 East 4 A damp", "b 0 South 1 A damp", "c 0 East 1 A damp - 1,200"], () => {
+    expected = """
+      leakspots: tickets: line 2: East has no floor "4"
+      leakspots: tickets: line 3: there is no tower "South"
+      leakspots: tickets: a row has a different number of cells than the header, on line 4
+      """
+    expect run_command("layout tickets") == CommandResult { exit_code: 1, stderr: "{expected}\n" }
   })
 }
 

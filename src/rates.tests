@@ -93,3 +93,13 @@ test "equal leads tie, even where subtracting the rates as floats would tell the
   expect first_of(percents(30, 10), percents(20, 0)) == "S1"
   expect first_of(percents(20, 0), percents(30, 10)) == "S1"
 }
+
+test "the first ticket's id settles a tie, and not the number of calls" {
+  expect ranked([
+    "a 0 East 5 A backflow",
+    "b 0 East 1 A backflow",
+    "c 0 East 2 A backflow",
+    "d 0 East 2 A backflow",
+    "e 0 East 6 A backflow",
+  ]) == ["a e", "b c d"]
+}
