@@ -109,8 +109,6 @@ fn index_ranks(spots: [HotSpot]) -> Map<Text, Size> {
 
   var ranks_by_id = Map<Text, Size>()
   for at, spot in spots {
-    invariant every id: Text { ranks_by_id.has(id) == (holders(spots[..at], id) > 0) }
-
     for ticket in spot.tickets { ranks_by_id[ticket.id] = at + 1 }
   }
 

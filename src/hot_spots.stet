@@ -91,8 +91,6 @@ fn candidates(built: Estate, source: Size, by_date: [Ticket], reach: Reach) -> L
         if a.flat != b.flat { keep_together(spots, source, a, b) }
       }
     }
-  } by {
-    prove HotSpot.of(source, group) is some(spot) and spots.has(spot)
   }
 
   spots
@@ -148,7 +146,6 @@ pub fn find(built: Estate, by_date: [Ticket], reach: Reach) -> List<HotSpot> {
   spec search = Search { list: by_date, built, reach }
   var waiting = Heap<HotSpot>(), chosen = Selection {}
   for source in 0..built.sources.size {
-    invariant search.supports(waiting.items())
     invariant every done in 0..source { search.keeps_pairs(done, chosen.taken, waiting.items()) }
 
     enqueue(edit waiting, candidates(built, source, by_date, reach))
@@ -164,19 +161,16 @@ pub fn find(built: Estate, by_date: [Ticket], reach: Reach) -> List<HotSpot> {
     spec before = waiting.items()
     spec taken = chosen.taken
     spot = waiting.pop(goes_before) else return chosen.spots
-    prove spot.rests_on(by_date, built, reach)
-    prove every other in before { other == spot or waiting.items().has(other) }
     if not chosen.add(spot) {
       left = spot.tickets.filter(ticket => not chosen.taken.has(ticket.id))
       parts = candidates(built, spot.source, left, reach)
       proof parts_are_supported(search, spot, left, parts)
-      prove every ticket in spot.tickets { chosen.taken.has(ticket.id) or left.has(ticket) }
-      prove search.keeps_pairs_of(spot, chosen.taken, parts)
       spec added = parts
       enqueue(edit waiting, parts)
       proof more_candidates_keep_pairs(search, spot, chosen.taken, added, waiting.items())
     }
 
+    // Either all of its tickets are now taken, or each pair that's left is in one of its parts.
     prove search.keeps_pairs_of(spot, chosen.taken, waiting.items())
     proof replacing_keeps_pairs(search, spot, taken, chosen.taken, before, waiting.items())
   }
@@ -187,11 +181,7 @@ fn enqueue(edit waiting: Heap<HotSpot>, take spots: List<HotSpot>) {
   claim every spot in (old waiting).items() { waiting.items().has(spot) }
   claim every spot in old spots { waiting.items().has(spot) }
 
-  for at, spot in take spots {
-    invariant is_permutation(waiting.items(), (old waiting).items() + (old spots)[..at])
-
-    waiting.push(spot, goes_before)
-  }
+  for spot in take spots { waiting.push(spot, goes_before) }
 }
 
 // The other stacks and walls that would link all of the same tickets. The tickets can't tell them

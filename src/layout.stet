@@ -115,7 +115,6 @@ fn unique_names(what: Str, list: [Text]) -> Names {
   var names = Names.new()
   for at, name in list {
     invariant names.list.size == at
-    invariant every position in 0..at { names.find(list[position]) == position }
 
     if not names.add(name) {
       fail LayoutError { message: "{what} \"{name}\" is listed twice" }

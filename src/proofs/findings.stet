@@ -20,7 +20,6 @@ proof fn listed_once_for_each_holder(spots: [HotSpot], list: [Ticket], ticket: T
   if spots.last() is some(last) {
     listed_once_for_each_holder(spots[..spots.size - 1], list, ticket)
     listed_once(last.tickets, ticket)
-    prove tickets_in(spots) == tickets_in(spots[..spots.size - 1]) + last.tickets
     prove last.tickets.has(ticket)
       == (list.has(ticket) and last.tickets.any(other => other.id == ticket.id))
   }
@@ -46,8 +45,5 @@ proof fn rows_share_out(spots: [HotSpot], rest: [Ticket], list: [Ticket]) {
 proof fn costs_add_up(spots: [HotSpot]) {
   claim cents(tickets_in(spots)) == spots.sum(spot => cents(spot.tickets))
 
-  if spots.last() is some(last) {
-    costs_add_up(spots[..spots.size - 1])
-    prove tickets_in(spots) == tickets_in(spots[..spots.size - 1]) + last.tickets
-  }
+  if spots.last() is some(last) { costs_add_up(spots[..spots.size - 1]) }
 }

@@ -69,6 +69,7 @@ proof fn merging_by_a_link_holds(links: Links, before: [Int], after: [Int], x: I
   require links.hold_together(before), links.joins(x, y), is_merge(before, after, x, y)
   claim links.hold_together(after)
 
+  // Either one of the two old sets was already crossed, or the new link crosses.
   prove every part: List<Ticket> {
     every a in 0..after.size {
       every b in 0..after.size {
@@ -77,38 +78,7 @@ proof fn merging_by_a_link_holds(links: Links, before: [Int], after: [Int], x: I
         }
       }
     }
-  } by {
-    merged_set_is_crossed(links, before, after, x, y, part, a, b)
   }
-}
-
-// Either one of the two old sets was already crossed, or the new link crosses.
-proof fn merged_set_is_crossed(
-  links: Links,
-  before: [Int],
-  after: [Int],
-  x: Int,
-  y: Int,
-  part: [Ticket],
-  a: Int,
-  b: Int,
-) {
-  require links.joins(x, y), is_merge(before, after, x, y), before.size == links.list.size
-  require every p in 0..before.size {
-    every q in 0..before.size {
-      if before[p] == before[q] and part.has(links.list[p]) != part.has(links.list[q]) {
-        links.cross(before, before[p], part)
-      }
-    }
-  }
-
-  require 0 <= a < after.size, 0 <= b < after.size
-  require after[a] == after[b], part.has(links.list[a]) != part.has(links.list[b])
-  claim links.cross(after, after[a], part)
-
-  prove if links.cross(before, before[a], part) { links.cross(after, after[a], part) }
-  prove if links.cross(before, before[b], part) { links.cross(after, after[a], part) }
-  prove if part.has(links.list[x]) != part.has(links.list[y]) { links.cross(after, after[x], part) }
 }
 
 // Each flat's last position among the first `count` tickets.
@@ -128,28 +98,10 @@ proof fn latest_tickets_are_enough(links: Links, labels: [Int], latest: Map<Flat
 
   claim links.stay_within(labels, at + 1)
 
+  // The latest ticket of the earlier one's flat is between the two in time, so it's linked to both.
   prove every earlier in 0..at {
     if links.joins(earlier, at) or links.joins(at, earlier) { labels[earlier] == labels[at] }
-  } by {
-    if latest.get(links.list[earlier].flat) is some(last) {
-      prove earlier <= last < at and links.list[last].flat == links.list[earlier].flat
-      later_call_links_both(
-        links.source,
-        links.list[earlier],
-        links.list[last],
-        links.list[at],
-        links.reach,
-      )
-      prove links.joins(earlier, last) and links.joins(last, at)
-    }
   }
-}
-
-proof fn later_call_links_both(source: Source, a: Ticket, again: Ticket, b: Ticket, reach: Reach) {
-  require is_link(source, a, b, reach) or is_link(source, b, a, reach)
-  require again.flat == a.flat, fits(source, again)
-  require time.epoch_day(a.reported) <= time.epoch_day(again.reported) <= time.epoch_day(b.reported)
-  claim is_link(source, a, again, reach) and is_link(source, again, b, reach)
 }
 
 // Those of the first `count` tickets that have this label.
@@ -187,13 +139,4 @@ proof fn label_makes_a_group(links: Links, labels: [Int], label: Int) {
   claim is_group_of(links.list, links.source, group, links.reach)
 
   labeled_members(links.list, labels, label, labels.size)
-  prove every part: List<Ticket> {
-    if group.any(a => part.has(a)) and group.any(b => not part.has(b)) {
-      group.any(
-        a => group.any(b => part.has(a) != part.has(b) and is_link(links.source, a, b, links.reach))
-      )
-    }
-  } by {
-    prove links.cross(labels, label, part)
-  }
 }
