@@ -122,6 +122,7 @@ type Selection { spots: List<HotSpot> = [], taken: Set<Text> = Set() }
 
 // Returns false, and adds nothing, if one of the tickets is already taken.
 fn Selection.add(edit self, spot: HotSpot) -> Bool {
+  claim result == spot.tickets.all(ticket => not (old @taken).has(ticket.id))
   claim @spots == if result { old @spots + [spot] } else { old @spots }
   claim every id: Text {
     @taken.has(id)
