@@ -55,15 +55,41 @@ HK$ as 1200.50. Leave `repaired` and `cost` blank until they're known.
    above the others', then by cost, and then oldest first.
 
 ## What's proved and what's tested
-Proved, for every input that gets a report:
-- Every hot spot has tickets from two different flats.
-- No ticket is in two of the ranked hot spots. Adding up and printing their costs is only tested.
-- Two flats only count as neighbors if they're in one tower, on the stack or wall in question, and
-  within the allowed number of floors. Unless that's 0, the flat directly above on the same stack or
-  wall always counts. Putting floors in order from their names, and chaining neighbors' complaints
-  into groups, are only tested.
+These are proved for every input that gets a report. They're about the findings, before those are put
+into words, and most are claims on `analyze` in src/findings.stet.
+- Every hot spot has tickets from at least two different flats, and its number of flats counts each
+  of them once.
+- A hot spot's tickets were all read, and are in the chosen period. Each is on the hot spot's stack
+  or wall, with a problem that it may cause. Any two are joined by a chain of links (step 1 above)
+  through that hot spot's own tickets.
+- No hot spot is missed: two linked complaints in the period, from different flats, are never both
+  left outside.
+- No ticket is in two hot spots. Each ticket that was read is either counted as outside the period,
+  or is in exactly one of the summary's three rows, once.
+- The costs of the hot spots and of the other two rows add up to the total, to the cent. Together,
+  the hot spots never cost more than was billed.
+- A hot spot with more flats always ranks above one with fewer.
+- In a stack's or wall's own rate, the flats with complaints are those that have one in the period
+  that it may have caused, each counted once.
 
-The rest is only tested. The hot spots are compared with a slow, independent model on generated
-tickets, which checks that none is missed or wrongly joined. Other tests cover reading the files,
-shuffled rows, rates, ranking, repeat repairs and the diagrams. test/size.sh runs 32,000 flats and
-200,000 tickets through the built program, which takes about three seconds.
+It's also proved that a tower is built with each floor at its place in the layout's list, whatever its
+name, and that a row's flat is looked up in that tower's floors. Carrying those through to the hot
+spots is only tested, by renaming the floors of drawn estates.
+
+These are only tested:
+- Reading the two files: that no row is dropped, how names are matched, how dates and costs are read,
+  and which flats and floors a stack or wall gets. The proofs above start from what was read.
+- Which group gets a shared ticket, that a hot spot takes all of its group, and which other stacks
+  and walls are named with it.
+- How many flats a stack or wall serves, the rate of similar ones, and the ranking of hot spots that
+  have equally many flats.
+- Repeat repairs.
+- That the order of the rows makes no difference.
+- The options, the exit codes, and all printing, including the diagrams.
+
+src/findings.tests draws estates of up to three towers. It compares their ranked hot spots, summary
+rows, rates and repeats with a slow, independent model, src/model.tests. test/size.sh runs 32,000 flats
+and 200,000 tickets through the built program, which takes about three seconds.
+
+It isn't proved that every valid input gets a report. Arithmetic and indexes are checked as the
+program runs, and it would stop with 101 rather than print a number that had overflowed.
