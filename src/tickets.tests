@@ -78,6 +78,11 @@ test "every column is needed, in every row" {
   expect errors(header + "T1,2026-03-01\n")[0].contains("line 2")
 }
 
+test "two ignored columns may have the same heading" {
+  text = "{header.trim()},note,{each("note", "Note")}\n{good_row.trim()},wet,dry\n"
+  expect errors(text) == []
+}
+
 test "ditto marks in an ignored column can't swallow a ticket" {
   (first, second) = (good_row.trim(), good_row.trim().replace("T1", "T2"))
   text = each(
