@@ -1,3 +1,4 @@
+import random { Rng }
 import ./fixtures { court, date, header }
 
 const good_row = "T1,2026-03-01,East,5,B,ceiling,2026-03-04,1200.50\n"
@@ -107,4 +108,55 @@ test "a damaged row is read or refused, and never dropped" (position: u8, byte: 
   row[Int(position) % row.size] = byte
   text = header + row.utf8_lossy()
   expect not errors(text).is_empty() or parse(text, court()).size == 1
+}
+
+// The rest draws whole files. Each cell is kept as it's typed, with any quotes.
+data Sheet { headings: List<Text>, rows: List<List<Text>> }
+
+const other_headings: List<Text> = ["note", "Note", "備註", ""]
+const other_cells: List<Text> = ["", "wet", "250", "2026-04-01", `"Chan, Mr"`, `"4"" pipe"`]
+
+fn Sheet.file(self) -> Text {
+  ([@headings] + @rows).map(cells => "{cells.join(",")}\n").join("")
+}
+
+fn plain_sheet() -> Sheet {
+  Sheet {
+    headings: header.trim().split(',').map(cell => "{cell}"),
+    rows: List.filled_by(4, number => {
+      row = "T{number},2026-03-0{number + 1},East,5,B,ceiling,,{number}"
+      row.split(',').map(cell => "{cell}")
+    }),
+  }
+}
+
+// The plain sheet with some other columns, and with all of its columns in any order.
+fn draw_sheet(edit rng: Rng) -> Sheet {
+  var sheet = plain_sheet()
+  for _ in 0..=rng.below(3) {
+    sheet.headings.push(other_headings[rng.below(other_headings.size)])
+    for edit row in sheet.rows { row.push(other_cells[rng.below(other_cells.size)]) }
+  }
+
+  var order = List<Int>.filled_by(sheet.headings.size, column => column)
+  rng.shuffle(edit order)
+  Sheet {
+    headings: order.map(column => sheet.headings[column]),
+    rows: sheet.rows.map(row => order.map(column => row[column])),
+  }
+}
+
+test "other columns change no ticket, whatever their headings and places" (seed: u32) {
+  var rng = random.new(seed)
+  text = draw_sheet(edit rng).file()
+  expect errors(text) == []
+  expect parse(text, court()) == parse(plain_sheet().file(), court())
+}
+
+test "a column that's read can't be there twice" {
+  var sheet = plain_sheet()
+  column = each(0..8)
+  sheet.headings.push(sheet.headings[column].upper_ascii())
+  for edit row in sheet.rows { row.push(row[column]) }
+  expect errors(sheet.file()) == ["two columns have the same name, on line 1"]
 }
