@@ -60,6 +60,8 @@ data Row {
 
 Row is csv.Csv
 
+const row_columns: List<Text> = csv.column_names<Row>()
+
 // Returns the tickets in order of date and then id, so that nothing later depends on the order of
 // the rows. Their total cost is known to fit in an Hkd.
 pub fn parse(text: Str, built: Estate) -> List<Ticket> {
@@ -67,13 +69,13 @@ pub fn parse(text: Str, built: Estate) -> List<Ticket> {
 
   var tickets = List<Ticket>(), messages = List<Text>()
   var lines_by_id = Map<Text, Int>(), total: Hkd = 0
-  each_row(text, (reader, row) => {
+  each_row(text, (header, line, cells) => {
     invariant tickets.all_distinct(ticket => ticket.id)
     invariant every ticket in tickets { lines_by_id.has(unicode.name_key(ticket.id)) }
 
-    line = reader.line
+    row = header.row(cells)
     {
-      if quotes_hide_a_row(reader) {
+      if quotes_hide_a_row(header, cells) {
         fail BadRow { reason: "a quoted cell runs on into another ticket's row" }
       }
 
@@ -100,27 +102,62 @@ pub fn parse(text: Str, built: Estate) -> List<Ticket> {
   tickets
 }
 
-fn each_row(text: Str, handle: fn(csv.Reader, Row)) {
-  var reader = csv.named_reader(text, ',')
-  reader.rename_columns(name => unicode.name_key(name))
-  missing = csv.column_names<Row>().filter(name => not reader.names.has(name))
-  if not missing.is_empty() { fail MissingColumns { names: missing } }
+// `csv.named_reader` won't do, since it refuses a repeated heading even on an ignored column.
+fn each_row(text: Str, handle: fn(Header, Int, [Text])) {
+  var reader = csv.reader(text, ',')
+  if not reader.next() { fail MissingColumns { names: row_columns } }
+  header = read_header(reader)
 
   while reader.next() {
+    if reader.row.size != header.names.size {
+      fail csv.ParseError { line: reader.line, kind: :wrong_cell_count }
+    }
+
     // A spreadsheet saves a blank row as a line of commas.
     if reader.row.all(cell => cell.is_blank()) { continue }
-    handle(reader, reader.decode<Row>(csv.RecordOptions { trim_cells: true }))
+    handle(header, reader.line, reader.row)
   }
+}
+
+data Header { names: List<Text> }
+
+fn read_header(reader: csv.Reader) -> Header {
+  names = reader.row.map(name => unicode.name_key(name))
+  missing = row_columns.filter(column => not names.has(column))
+  if not missing.is_empty() { fail MissingColumns { names: missing } }
+  if row_columns.any(column => names.count(name => name == column) > 1) {
+    fail csv.ParseError { line: reader.line, kind: :duplicate_column }
+  }
+
+  Header { names }
+}
+
+fn Header.row(self, cells: [Text]) -> Row {
+  Row {
+    id: @cell(cells, "id"),
+    reported: @cell(cells, "reported"),
+    tower: @cell(cells, "tower"),
+    floor: @cell(cells, "floor"),
+    flat: @cell(cells, "flat"),
+    problem: @cell(cells, "problem"),
+    repaired: @cell(cells, "repaired"),
+    cost: @cell(cells, "cost"),
+  }
+}
+
+fn Header.cell(self, cells: [Text], column: Str) -> Text {
+  at = @names.find(column) else panic("the header was checked")
+  cells[at].trim()
 }
 
 // Two stray quotes, such as ditto marks in a column of remarks, make one valid cell of all that's
 // between them. So this asks whether the row would be several tickets without its quotes.
-fn quotes_hide_a_row(reader: csv.Reader) -> Bool {
-  if not reader.row.any(cell => cell.has('\n')) { return false }
-  reported = reader.names.find("reported") else panic("the header was checked")
-  ticket_count = reader.row.join(",").lines().count(line => {
+fn quotes_hide_a_row(header: Header, row: [Text]) -> Bool {
+  if not row.any(cell => cell.has('\n')) { return false }
+  reported = header.names.find("reported") else panic("the header was checked")
+  ticket_count = row.join(",").lines().count(line => {
     cells = line.split(',').list()
-    cells.size >= reader.names.size and Date.read(cells[reported].trim()) is not none
+    cells.size >= header.names.size and Date.read(cells[reported].trim()) is not none
   })
 
   ticket_count > 1
