@@ -93,6 +93,23 @@ test "ditto marks in an ignored column can't swallow a ticket" {
   expect errors(text) == ["line 2: a quoted cell runs on into another ticket's row"]
 }
 
+test "ditto marks can't swallow a ticket after a caller's name that has a comma" {
+  (first, second) = (good_row.trim(), good_row.trim().replace("T1", "T2"))
+  text = "caller,{header.trim()},remarks\n\"Chan, Mr\",{first},\"\nLee,{second},\"\n"
+  expect errors(text) == ["line 2: a quoted cell runs on into another ticket's row"]
+}
+
+test "ditto marks can't swallow a ticket that has a mistake in it" {
+  second = each("T2,2/3/26,East,3,B,ceiling,,200,Lee", "T2,2026-03-02,East,3,B,ceiling,,200")
+  text = "{header.trim()},caller,remarks\n{good_row.trim()},Chan,\"\n{second},\"\n"
+  expect errors(text) == ["line 2: a quoted cell runs on into another ticket's row"]
+}
+
+test "a quote in the header can't swallow a ticket" {
+  text = "{header.trim()},\"remarks\n{good_row.trim()},pipe 4\"\n"
+  expect errors(text) == ["a quoted cell in the header runs on into a ticket's row"]
+}
+
 test "remarks may have several lines, with dates and commas" {
   remarks =
     "\"called,2026-03-02,no answer\nvisited,2026-03-03,checked A,B,C\nalso A,B,C,D,E,F,G,H,J\""
