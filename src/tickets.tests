@@ -177,3 +177,55 @@ test "a column that's read can't be there twice" {
   for edit row in sheet.rows { row.push(row[column]) }
   expect errors(sheet.file()) == ["two columns have the same name, on line 1"]
 }
+
+fn Sheet.draw_other_column(self, edit rng: Rng) -> Int {
+  others = List<Int>
+    .filled_by(@headings.size, column => column)
+    .filter(column => other_headings.has(@headings[column]))
+  others[rng.below(others.size)]
+}
+
+type Slip = nothing | mistyped_cell | missing_cell | extra_cell
+
+test "two stray quotes in a column always refuse the file" (seed: u32, slip: Slip) {
+  var rng = random.new(seed)
+  sheet = draw_sheet(edit rng)
+  column = sheet.draw_other_column(edit rng)
+
+  // The quotes are on any two lines, of which the first may be the header.
+  var lines = [sheet.headings] + sheet.rows
+  last = 1 + rng.below(sheet.rows.size)
+  lines[rng.below(last)][column] = if rng.below(2) == 0 { `"` } else { `"urgent` }
+  lines[last][column] = if rng.below(2) == 0 { `"` } else { `pipe 4"` }
+
+  elsewhere = (column + 1 + rng.below(sheet.headings.size - 1)) % sheet.headings.size
+  match slip {
+    :nothing => {}
+    :mistyped_cell => lines[last][elsewhere] = "?"
+    :missing_cell => _ = lines[last].remove(elsewhere)
+    :extra_cell => lines[last].insert(elsewhere, "?")
+  }
+
+  expect errors(Sheet { headings: lines[0], rows: lines[1..] }.file()) != []
+}
+
+const remark_lines: List<Text> = [
+  "",
+  "no answer",
+  "East 5/F B, and 6/F",
+  "called on 2026-03-02, twice",
+  "A,B,C,D,E,F,G,H,J",
+]
+
+test "a remark of several lines changes no ticket, wherever it is" (seed: u32) {
+  var rng = random.new(seed)
+  var sheet = draw_sheet(edit rng)
+  column = sheet.draw_other_column(edit rng)
+  for edit row in sheet.rows {
+    lines = List.filled_by(2 + rng.below(3), _ => remark_lines[rng.below(remark_lines.size)])
+    row[column] = "\"{lines.join("\n")}\""
+  }
+
+  expect errors(sheet.file()) == []
+  expect parse(sheet.file(), court()) == parse(plain_sheet().file(), court())
+}
