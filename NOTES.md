@@ -25,8 +25,9 @@
 - One bad row refuses the whole file, and every bad row is listed, as far as the CSV can be parsed.
   A row is bad if it repeats an id, has a negative cost, was repaired before it was reported, or
   names a flat that the layout lacks. So a ticket for a common area has to be taken out first.
-- A quoted cell may have several lines. But its row is bad if it would read as several tickets
-  without the quotes, as happens when `"` is typed as a ditto mark.
+- A quoted cell may have several lines. But its row, or the header, is bad if the cell holds what
+  looks like a ticket's row, as happens when `"` is typed as a ditto mark. That takes eight cells or
+  more, with either a date or one of the layout's flats where a ticket has it.
 - A ticket whose problem none of its flat's stacks or walls may cause is in no hot spot or rate. The
   summary names the problem, and it still counts in the totals, repeat repairs and diagrams.
 - A ticket with no cost adds nothing to a total, and the summary says how many there are.

@@ -3,6 +3,7 @@ import csv
 import time { Date }
 import unicode
 import ./estate { Estate, Flat }
+import ./stray_quotes
 
 pub type Hkd = Decimal(2)
 pub type Cost = Hkd where it >= 0
@@ -69,13 +70,13 @@ pub fn parse(text: Str, built: Estate) -> List<Ticket> {
 
   var tickets = List<Ticket>(), messages = List<Text>()
   var lines_by_id = Map<Text, Int>(), total: Hkd = 0
-  each_row(text, (header, line, cells) => {
+  each_row(text, built, (header, line, cells) => {
     invariant tickets.all_distinct(ticket => ticket.id)
     invariant every ticket in tickets { lines_by_id.has(unicode.name_key(ticket.id)) }
 
     row = header.row(cells)
     {
-      if quotes_hide_a_row(header, cells) {
+      if stray_quotes.hide_a_ticket(cells, header.names, built) {
         fail BadRow { reason: "a quoted cell runs on into another ticket's row" }
       }
 
@@ -103,10 +104,11 @@ pub fn parse(text: Str, built: Estate) -> List<Ticket> {
 }
 
 // `csv.named_reader` won't do, since it refuses a repeated heading even on an ignored column.
-fn each_row(text: Str, handle: fn(Header, Int, [Text])) {
+fn each_row(text: Str, built: Estate, handle: fn(Header, Int, [Text])) {
   var reader = csv.reader(text, ',')
-  if not reader.next() { fail MissingColumns { names: row_columns } }
+  if not reader.next() { fail BadHeader.missing_columns(row_columns) }
   header = read_header(reader)
+  if stray_quotes.hide_a_ticket(reader.row, header.names, built) { fail BadHeader.stray_quote }
 
   while reader.next() {
     if reader.row.size != header.names.size {
@@ -124,7 +126,7 @@ data Header { names: List<Text> }
 fn read_header(reader: csv.Reader) -> Header {
   names = reader.row.map(name => unicode.name_key(name))
   missing = row_columns.filter(column => not names.has(column))
-  if not missing.is_empty() { fail MissingColumns { names: missing } }
+  if not missing.is_empty() { fail BadHeader.missing_columns(missing) }
   if row_columns.any(column => names.count(name => name == column) > 1) {
     fail csv.ParseError { line: reader.line, kind: :duplicate_column }
   }
@@ -150,23 +152,15 @@ fn Header.cell(self, cells: [Text], column: Str) -> Text {
   cells[at].trim()
 }
 
-// Two stray quotes, such as ditto marks in a column of remarks, make one valid cell of all that's
-// between them. So this asks whether the row would be several tickets without its quotes.
-fn quotes_hide_a_row(header: Header, row: [Text]) -> Bool {
-  if not row.any(cell => cell.has('\n')) { return false }
-  reported = header.names.find("reported") else panic("the header was checked")
-  ticket_count = row.join(",").lines().count(line => {
-    cells = line.split(',').list()
-    cells.size >= header.names.size and Date.read(cells[reported].trim()) is not none
-  })
+type BadHeader = missing_columns(List<Text>) | stray_quote
 
-  ticket_count > 1
-}
-
-data MissingColumns { names: List<Text> }
-
-MissingColumns is Shown {
-  fn text(self) -> Text { "the header has no column for: {@names.join(", ")}" }
+BadHeader is Shown {
+  fn text(self) -> Text {
+    match self {
+      :missing_columns(names) => "the header has no column for: {names.join(", ")}"
+      :stray_quote => "a quoted cell in the header runs on into a ticket's row"
+    }
+  }
 }
 
 fn Row.ticket(self, built: Estate) -> Ticket {
