@@ -172,6 +172,21 @@ test "a repeat belongs to the period of its complaint, not of its repair" with s
   })
 }
 
+test "tickets after the period don't change which flat's repeats come first" with scenarios {
+  lines: List<Text> = [
+    "a 0 West 1 A damp 0",
+    "b 1 West 1 A damp 1",
+    "c 2 East 1 A damp 2",
+    "d 3 East 1 A damp 3",
+    "e 4 East 1 A damp 4",
+    "y 40 West 1 A damp 40",
+    "z 41 West 1 A damp 41",
+  ]
+  with_tickets(lines, () => {
+    expect printed("--to 2026-01-31").contains("Hot spot\nEast 1/F A")
+  })
+}
+
 test "an estate with no tickets still gets a report" with scenarios {
   with_tickets([], () => {
     expect printed().contains("There are no tickets to report on.")
