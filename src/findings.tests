@@ -110,6 +110,22 @@ test "the repeat repairs are those of the model" (seed: u32) {
     == plain.relapses().map(each => "{each.repair.id} {each.call.id} {each.days_lasted}")
 }
 
+test "tickets after the period change nothing but the count of those outside it" (seed: u32) {
+  var rng = random.new(seed)
+  var sketch = sketches.draw(edit rng)
+  rules = draw_rules(edit rng)
+  (_, found) = analyzed(sketch, plain_floors, rules)
+  sketch.calls.retain(call => call.day <= rules.last_day)
+  (_, without) = analyzed(sketch, plain_floors, rules)
+  expect found == Findings { ..without, outside_period: found.outside_period }
+}
+
+test "a flat and problem with more repeats is never listed below one with fewer" (seed: u32) {
+  (_, found, _) = drawn_case(seed)
+  lists = found.repeats.group_by(repeat => (repeat.ticket.flat, repeat.ticket.problem))
+  expect lists.map((_, list) => list.size).reversed().is_sorted()
+}
+
 // The tests above would pass on estates where nothing happens.
 test "drawn estates often have close ranks, other fits and repeats" {
   var close_ranks = 0, other_fits = 0, repeated = 0
