@@ -42,8 +42,8 @@
 - Hot spots that tie in every other way are ranked by the id of their first ticket.
 - A repair fails at most once: the repeat is the first call on a later day, and it's blamed on the
   latest repair before it.
-- Repeats of one problem in one flat are listed together. Those with the most in the whole file come
-  first, whatever the period.
+- Repeats of one problem in one flat are listed together. Those with the most in the period come
+  first, and then those whose trouble began first.
 - `--from` and `--to` cut hot spots and rates off at those dates, but a repeat may still point to a
   repair from before `--from`.
 - Today's date is never used, so a date in the future is taken as it's written.

@@ -98,9 +98,7 @@ pub fn analyze(built: Estate, history: [Ticket], criteria: Criteria) -> Findings
     separate,
     unexplained,
     comparisons,
-    // A repair from before the period may fail within it.
-    repeats: repeats.find(history, criteria.repeat_days)
-      .filter(repeat => criteria.covers(repeat.ticket)),
+    repeats: repeats.find(history, criteria.repeat_days, ticket => criteria.covers(ticket)),
   }
 }
 

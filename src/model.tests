@@ -137,14 +137,14 @@ fn Model.relapse(self, call: Call, calls: [Call]) -> Relapse? {
 
 pub fn Model.relapses(self) -> List<Relapse> {
   history = @history()
+  in_period = @calls()
   var lists = List<List<Relapse>>()
   for first in history {
     calls = history.filter(call => call.home == first.home and call.problem == first.problem)
     if calls[0] != first { continue }
-    list = calls.filter_map(call => @relapse(call, calls))
+    list = calls.filter(call => in_period.has(call)).filter_map(call => @relapse(call, calls))
     lists.insert(lists.count(other => other.size >= list.size), list)
   }
 
-  in_period = @calls()
-  lists.flat_map(list => list.filter(relapse => in_period.has(relapse.call)))
+  lists.flat_map(list => list)
 }

@@ -10,10 +10,13 @@ pub data Repeat { repair: Repair, ticket: Ticket }
 pub fn Repeat.days_lasted(self) -> Int { time.days_between(@repair.finished, @ticket.reported) }
 
 // Returns the repeats of each flat and problem together, starting with those that have the most.
-pub fn find(by_date: [Ticket], max_days: Size) -> List<Repeat> {
-  var lists = by_date
-    .group_by(ticket => (ticket.flat, ticket.problem))
-    .map((_, history) => repeats_in(history).filter(repeat => repeat.days_lasted() <= max_days))
+// Only a repeat's complaint has to be in the period, since a repair from before it may fail in it.
+pub fn find(by_date: [Ticket], max_days: Size, is_in_period: fn(Ticket) -> Bool) -> List<Repeat> {
+  var lists = by_date.group_by(ticket => (ticket.flat, ticket.problem)).map((_, history) => {
+    repeats_in(history)
+      .filter(repeat => repeat.days_lasted() <= max_days and is_in_period(repeat.ticket))
+  })
+
   lists.sort_by(list => -list.size)
   lists.flat_map(list => list)
 }

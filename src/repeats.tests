@@ -1,7 +1,7 @@
 import ./fixtures { tickets_of }
 
 fn found(lines: [Text]) -> List<Text> {
-  find(tickets_of(lines), 365)
+  find(tickets_of(lines), 365, _ => true)
     .map(repeat => "{repeat.repair.id} {repeat.ticket.id} {repeat.days_lasted()}")
 }
 
