@@ -76,6 +76,20 @@ test "a hot spot comes with its evidence" with scenarios {
   })
 }
 
+test "a floor that's written as 3/F isn't printed as 3/F/F" with scenarios {
+  with_tickets(["a 0 East 3/F B ceiling", "b 1 East 5 B ceiling"], () => {
+    write_file("layout", layout_text.replace(`"3"`, `"3/F"`))
+    expect printed().contains("2026-01-01  3/F B  ceiling")
+  })
+}
+
+test "spaces around the estate's name aren't printed" with scenarios {
+  with_tickets(year, () => {
+    write_file("layout", layout_text.replace("Test Court", " Test Court "))
+    expect printed().starts_with("Test Court: leak hot spots\n")
+  })
+}
+
 test "every other stack and wall that fits is named" with scenarios {
   with_tickets(year, () => {
     write_file("layout", layout_text.replace(`"window", "damp"`, `"window", "ceiling"`))
