@@ -22,6 +22,23 @@ test "only flats that exist are counted as served" {
   expect served == [11, 6, 6, 17, 2]
 }
 
+test "spaces around a name make no difference, wherever it is in the layout" {
+  // Every second piece is a string. It's a name unless a colon makes it a key.
+  var pieces = layout_text.split('"').map(piece => "{piece}")
+  for at in 1..pieces.size by 2 {
+    if not pieces[at + 1].starts_with(":") { pieces[at] = " {pieces[at]}\u{3000}" }
+  }
+
+  expect parse(pieces.join(`"`)) == court()
+}
+
+test "a flat's address has its floor's name, and then /F just once" {
+  floor = each("12", "12A", "G", "F", "天台")
+  suffix = each("", "/F", "/f")
+  built = parse(layout_text.replace(`"3"`, "\"{floor}{suffix}\""))
+  expect built.flat_name(Flat { tower: 0, level: 2, column: 1 }) == "{floor}/F B"
+}
+
 fn refusal(before: Str, after: Str) -> Text {
   _ = parse(layout_text.replace(before, after)) catch e { return e.message }
   "accepted"
