@@ -82,8 +82,9 @@ pub fn Estate.sources_in(self, tower: Size) -> List<Size> {
     .filter(index => @sources[index].tower == tower)
 }
 
-// A flat's name within its tower, such as "12/F A".
+// A flat's name within its tower, such as "12/F A", whether the layout says 12 or 12/F.
 pub fn Estate.flat_name(self, flat: Flat) -> Text {
   tower = @towers[flat.tower]
-  "{tower.floors.list[flat.level]}/F {tower.columns.list[flat.column]}"
+  floor = tower.floors.list[flat.level].trim_suffix("/F").trim_suffix("/f")
+  "{floor}/F {tower.columns.list[flat.column]}"
 }

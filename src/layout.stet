@@ -42,7 +42,7 @@ pub fn parse(text: Str) -> Estate {
     })
   }
 
-  Estate { name: entry.estate, tower_names, towers, sources }
+  Estate { name: unicode.trim(entry.estate), tower_names, towers, sources }
 }
 
 fn build_tower(entry: TowerEntry) -> Tower {
