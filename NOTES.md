@@ -17,7 +17,8 @@
 2. No ticket's cost is counted in two hot spots.
 3. The floor above is the next one up the building, whatever number is on its door.
 4. Complaints are only grouped if they're close in time, and near each other on one stack or wall.
-5. No hot spot is missed: two such complaints from different flats are never both left outside.
+5. Two such complaints from different flats are never both left outside the hot spots. Nor is one
+   that a hot spot's own stack or wall links to it.
 6. No ticket is dropped in silence. It's counted in the report, or the file is refused.
 7. The order of the tickets in the file makes no difference to the report.
 

@@ -62,8 +62,10 @@ into words, and most are claims on `analyze` in src/findings.stet.
 - A hot spot's tickets were all read, and are in the chosen period. Each is on the hot spot's stack
   or wall, with a problem that it may cause. Any two are joined by a chain of links (step 1 above)
   through that hot spot's own tickets.
-- No hot spot is missed: two linked complaints in the period, from different flats, are never both
-  left outside.
+- Two linked complaints in the period, from different flats, are never both left outside the hot
+  spots. One of them may be, if the other went to a hot spot on another stack or wall.
+- A complaint in the period that a hot spot's own stack or wall links to it is in that hot spot, or
+  in another.
 - No ticket is in two hot spots. Each ticket that was read is either counted as outside the period,
   or is in exactly one of the summary's three rows, once.
 - The costs of the hot spots and of the other two rows add up to the total, to the cent. Together,
@@ -79,8 +81,8 @@ spots is only tested, by renaming the floors of drawn estates.
 These are only tested:
 - Reading the two files: that no row is dropped, how names are matched, how dates and costs are read,
   and which flats and floors a stack or wall gets. The proofs above start from what was read.
-- Which group gets a shared ticket, that a hot spot takes all of its group, and which other stacks
-  and walls are named with it.
+- Which group gets a shared ticket, that one group isn't split into several hot spots without need,
+  and which other stacks and walls are named with a hot spot.
 - How many flats a stack or wall serves, the rate of similar ones, and the ranking of hot spots that
   have equally many flats.
 - Repeat repairs.

@@ -46,9 +46,10 @@ pub fn analyze(built: Estate, history: [Ticket], criteria: Criteria) -> Findings
   // No ticket, and so no ticket's cost, belongs to two of the ranked hot spots.
   claim hot_spots.share_no_ticket(result.spots)
 
-  // No hot spot is made up, and none is missed.
+  // No hot spot is made up, no pair is missed, and no hot spot stops short of a linked complaint.
   claim every spot in result.spots { spot.rests_on(result.tickets, built, criteria.reach) }
   claim hot_spots.miss_no_pair(result.spots, result.tickets, built, criteria.reach)
+  claim hot_spots.leave_no_neighbor(result.spots, result.tickets, built, criteria.reach)
 
   // Each ticket is in exactly one of the summary's three rows, and in the right one.
   claim is_permutation(

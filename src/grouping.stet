@@ -84,11 +84,21 @@ pub spec fn is_group_of(list: [Ticket], source: Source, group: [Ticket], reach: 
     and is_chained(source, group, reach)
 }
 
+// No link leads out of the group to another of `list`.
+pub spec fn is_whole(list: [Ticket], source: Source, group: [Ticket], reach: Reach) -> Bool {
+  every a in group {
+    every b in list {
+      if is_link(source, a, b, reach) { group.has(b) }
+    }
+  }
+}
+
 // Splits the tickets that the source may explain into groups, each held together by a chain of
 // links.
 pub fn linked_groups(source: Source, by_date: [Ticket], reach: Reach) -> List<List<Ticket>> {
   proved require are_in_order(by_date)
   claim every group in result { is_group_of(by_date, source, group, reach) }
+  claim every group in result { is_whole(by_date, source, group, reach) }
 
   // No link is missed.
   claim every a in by_date {
@@ -104,6 +114,12 @@ pub fn linked_groups(source: Source, by_date: [Ticket], reach: Reach) -> List<Li
     is_group_of(explained, source, labeled(explained, labels, label, labels.size), reach)
   } by {
     label_makes_a_group(links, labels, label)
+  }
+
+  prove every label in labels {
+    is_whole(explained, source, labeled(explained, labels, label, labels.size), reach)
+  } by {
+    labeled_members(explained, labels, label, labels.size)
   }
 
   prove every at in 0..labels.size {

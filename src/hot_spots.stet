@@ -77,6 +77,10 @@ pub spec fn are_a_pair(source: Source, a: Ticket, b: Ticket, reach: Reach) -> Bo
 fn candidates(built: Estate, source: Size, by_date: [Ticket], reach: Reach) -> List<HotSpot> {
   proved require are_in_order(by_date)
   claim every spot in result { spot.rests_on(by_date, built, reach) }
+  claim every spot in result {
+    spot.source == source and grouping.is_whole(by_date, built.sources[source], spot.tickets, reach)
+  }
+
   claim every a in by_date {
     every b in by_date {
       if are_a_pair(built.sources[source], a, b, reach) { keep_together(result, source, a, b) }
@@ -115,6 +119,26 @@ pub spec fn miss_no_pair(spots: [HotSpot], list: [Ticket], built: Estate, reach:
   }
 }
 
+// A complaint that a hot spot's own stack or wall links to it is in that hot spot, or in another.
+pub spec fn leave_no_neighbor(
+  spots: [HotSpot],
+  list: [Ticket],
+  built: Estate,
+  reach: Reach,
+) -> Bool {
+  every spot in spots {
+    every ticket in list {
+      if spot.links_to(ticket, built, reach) { holders(spots, ticket.id) > 0 }
+    }
+  }
+}
+
+pub spec fn HotSpot.links_to(self, ticket: Ticket, built: Estate, reach: Reach) -> Bool {
+  opaque
+  @source < built.sources.size
+    and @tickets.any(own => grouping.is_link(built.sources[@source], own, ticket, reach))
+}
+
 type Selection { spots: List<HotSpot> = [], taken: Set<Text> = Set() }
   claim every id: Text {
     holders(@spots, id) == if @taken.has(id) { 1 } else { 0 }
@@ -143,11 +167,13 @@ pub fn find(built: Estate, by_date: [Ticket], reach: Reach) -> List<HotSpot> {
   claim share_no_ticket(result)
   claim every spot in result { spot.rests_on(by_date, built, reach) }
   claim miss_no_pair(result, by_date, built, reach)
+  claim leave_no_neighbor(result, by_date, built, reach)
 
   spec search = Search { list: by_date, built, reach }
   var waiting = Heap<HotSpot>(), chosen = Selection {}
   for source in 0..built.sources.size {
     invariant every done in 0..source { search.keeps_pairs(done, chosen.taken, waiting.items()) }
+    invariant search.keeps_neighbors(chosen.taken, waiting.items())
 
     enqueue(edit waiting, candidates(built, source, by_date, reach))
     prove search.keeps_pairs(source, chosen.taken, waiting.items())
@@ -155,6 +181,8 @@ pub fn find(built: Estate, by_date: [Ticket], reach: Reach) -> List<HotSpot> {
 
   loop {
     invariant search.supports(waiting.items()) and search.supports(chosen.spots)
+    invariant search.keeps_neighbors(chosen.taken, waiting.items())
+    invariant search.keeps_neighbors(chosen.taken, chosen.spots)
     invariant every source in 0..built.sources.size {
       search.keeps_pairs(source, chosen.taken, waiting.items())
     }
@@ -166,6 +194,7 @@ pub fn find(built: Estate, by_date: [Ticket], reach: Reach) -> List<HotSpot> {
       left = spot.tickets.filter(ticket => not chosen.taken.has(ticket.id))
       parts = candidates(built, spot.source, left, reach)
       proof parts_are_supported(search, spot, left, parts)
+      proof parts_keep_neighbors(search, spot, chosen.taken, left, parts)
       spec added = parts
       enqueue(edit waiting, parts)
       proof more_candidates_keep_pairs(search, spot, chosen.taken, added, waiting.items())

@@ -1,4 +1,4 @@
-// Why `find` misses no pair, although it takes its candidates apart as it goes.
+// Why `find` misses no pair or neighbor, although it takes its candidates apart as it goes.
 part of hot_spots
 
 spec fn keep_together(spots: [HotSpot], source: Int, a: Ticket, b: Ticket) -> Bool {
@@ -74,4 +74,31 @@ proof fn parts_are_supported(search: Search, spot: HotSpot, left: [Ticket], part
   require left.all(ticket => spot.tickets.has(ticket))
   require every part in parts { part.rests_on(left, search.built, search.reach) }
   claim search.supports(parts)
+}
+
+// Each ticket that's linked to one of these is still in it, or has gone to a hot spot.
+spec fn Search.keeps_neighbors(self, taken: Set<Text>, spots: [HotSpot]) -> Bool {
+  every spot in spots {
+    every ticket in @list {
+      if spot.links_to(ticket, @built, @reach) { spot.tickets.has(ticket) or taken.has(ticket.id) }
+    }
+  }
+}
+
+proof fn parts_keep_neighbors(
+  search: Search,
+  spot: HotSpot,
+  taken: Set<Text>,
+  left: [Ticket],
+  parts: [HotSpot],
+) {
+  require spot.source < search.built.sources.size, search.keeps_neighbors(taken, [spot])
+  require left == spot.tickets.filter(ticket => not taken.has(ticket.id))
+  require every part in parts {
+    part.source == spot.source
+      and part.rests_on(left, search.built, search.reach)
+      and grouping.is_whole(left, search.built.sources[spot.source], part.tickets, search.reach)
+  }
+
+  claim search.keeps_neighbors(taken, parts)
 }
