@@ -73,6 +73,10 @@ into words, and most are claims on `analyze` in src/findings.stet.
 - A hot spot with more flats always ranks above one with fewer.
 - In a stack's or wall's own rate, the flats with complaints are those that have one in the period
   that it may have caused, each counted once.
+- Each repeat is a complaint in the period, made from one to `--repeat-days` days after the repair
+  that it names, which was for the same problem in the same flat.
+- The hot spot's number that's kept for a ticket, for the repeats and the diagrams, is that of the hot
+  spot that has it.
 
 It's also proved that a tower is built with each floor at its place in the layout's list, whatever its
 name, and that a row's flat is looked up in that tower's floors. Carrying those through to the hot
@@ -85,7 +89,7 @@ These are only tested:
   and which other stacks and walls are named with a hot spot.
 - How many flats a stack or wall serves, the rate of similar ones, and the ranking of hot spots that
   have equally many flats.
-- Repeat repairs.
+- That every repeat repair is found, once, which of several repairs is blamed, and their order.
 - That the order of the rows makes no difference.
 - The options, the exit codes, and all printing, including the diagrams.
 

@@ -76,6 +76,14 @@ pub fn analyze(built: Estate, history: [Ticket], criteria: Criteria) -> Findings
     result.comparisons[index].own.complained == rates.complaining_flats(source, result.tickets)
   }
 
+  // No repair is blamed for another flat's or problem's complaint, or for one from before it.
+  claim every repeat in result.repeats {
+    repeat.rests_on(history, criteria.repeat_days) and is_in_period(criteria, repeat.ticket)
+  }
+
+  // The number beside a repeat, or in a diagram, is that of a hot spot that has the ticket.
+  claim every id: Text { is_rank_of(result.spots, id, result.ranks_by_id.get(id)) }
+
   by_date = history.filter(ticket => criteria.covers(ticket))
   comparisons = rates.compare(built, by_date)
   var spots = hot_spots.find(built, by_date, criteria.reach)
@@ -103,8 +111,14 @@ pub fn analyze(built: Estate, history: [Ticket], criteria: Criteria) -> Findings
   }
 }
 
+spec fn is_rank_of(spots: [HotSpot], id: Text, rank: Size?) -> Bool {
+  number = rank else return holders(spots, id) == 0
+  1 <= number <= spots.size and spots[number - 1].tickets.any(ticket => ticket.id == id)
+}
+
 fn index_ranks(spots: [HotSpot]) -> Map<Text, Size> {
   claim every id: Text { result.has(id) == (holders(spots, id) > 0) }
+  claim every id: Text { is_rank_of(spots, id, result.get(id)) }
 
   var ranks_by_id = Map<Text, Size>()
   for at, spot in spots {

@@ -9,19 +9,56 @@ pub data Repeat { repair: Repair, ticket: Ticket }
 
 pub fn Repeat.days_lasted(self) -> Int { time.days_between(@repair.finished, @ticket.reported) }
 
+// The repair is that of a real ticket about the same flat and problem, and was finished at most
+// `max_days` before the complaint.
+pub spec fn Repeat.rests_on(self, list: [Ticket], max_days: Int) -> Bool {
+  list.has(@ticket)
+    and list.any(
+      first => @repair.is_of(first)
+        and first.flat == @ticket.flat
+        and first.problem == @ticket.problem
+    )
+    and 1 <= time.epoch_day(@ticket.reported) - time.epoch_day(@repair.finished) <= max_days
+}
+
+spec fn Repair.is_of(self, ticket: Ticket) -> Bool {
+  ticket.id == @id and ticket.repaired == @finished
+}
+
 // Returns the repeats of each flat and problem together, starting with those that have the most.
 // Only a repeat's complaint has to be in the period, since a repair from before it may fail in it.
 pub fn find(by_date: [Ticket], max_days: Size, is_in_period: fn(Ticket) -> Bool) -> List<Repeat> {
-  var lists = by_date.group_by(ticket => (ticket.flat, ticket.problem)).map((_, history) => {
+  claim every repeat in result {
+    repeat.rests_on(by_date, max_days) and is_in_period(repeat.ticket)
+  }
+
+  histories = by_date.group_by(ticket => (ticket.flat, ticket.problem)).values()
+  prove every history in histories {
+    every a in history {
+      by_date.has(a) and every b in history { a.flat == b.flat and a.problem == b.problem }
+    }
+  }
+
+  var lists = histories.map(history => {
     repeats_in(history)
       .filter(repeat => repeat.days_lasted() <= max_days and is_in_period(repeat.ticket))
   })
+
+  prove every list in lists {
+    every repeat in list { repeat.rests_on(by_date, max_days) }
+  }
 
   lists.sort_by(list => -list.size)
   lists.flat_map(list => list)
 }
 
 fn repeats_in(history: [Ticket]) -> List<Repeat> {
+  claim every repeat in result {
+    history.has(repeat.ticket)
+      and history.any(first => repeat.repair.is_of(first))
+      and repeat.repair.finished < repeat.ticket.reported
+  }
+
   var repairs =
     history.filter_map(ticket => Repair { id: ticket.id, finished: try ticket.repaired })
   repairs.sort_by(repair => repair.finished)
