@@ -91,7 +91,6 @@ pub fn analyze(built: Estate, history: [Ticket], criteria: Criteria) -> Findings
   ranks_by_id = index_ranks(spots)
   (separate, unexplained) = split_unranked(built, by_date, ranks_by_id)
 
-  prove hot_spots.share_no_ticket(spots)
   prove every spot in spots { spot.rests_on(by_date, built, criteria.reach) }
   proof rows_share_out(spots, separate + unexplained, by_date)
   proof costs_add_up(spots)

@@ -182,6 +182,8 @@ pub fn find(built: Estate, by_date: [Ticket], reach: Reach) -> List<HotSpot> {
   loop {
     invariant search.supports(waiting.items()) and search.supports(chosen.spots)
     invariant search.keeps_neighbors(chosen.taken, waiting.items())
+
+    // A ticket that's linked to a chosen hot spot, but isn't in it, went to an earlier one.
     invariant search.keeps_neighbors(chosen.taken, chosen.spots)
     invariant every source in 0..built.sources.size {
       search.keeps_pairs(source, chosen.taken, waiting.items())

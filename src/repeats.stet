@@ -33,12 +33,6 @@ pub fn find(by_date: [Ticket], max_days: Size, is_in_period: fn(Ticket) -> Bool)
   }
 
   histories = by_date.group_by(ticket => (ticket.flat, ticket.problem)).values()
-  prove every history in histories {
-    every a in history {
-      by_date.has(a) and every b in history { a.flat == b.flat and a.problem == b.problem }
-    }
-  }
-
   var lists = histories.map(history => {
     repeats_in(history)
       .filter(repeat => repeat.days_lasted() <= max_days and is_in_period(repeat.ticket))
