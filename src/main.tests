@@ -123,6 +123,13 @@ test "a repeat repair names the repair and the hot spot" with scenarios {
   })
 }
 
+test "a repeat's hot spot is that of the new complaint, and not of the repair" with scenarios {
+  lines: List<Text> = ["a 0 East 3 B ceiling 2", "b 1 East 5 B ceiling", "c 90 East 3 B ceiling"]
+  with_tickets(lines, () => {
+    expect printed().contains("88  c            not billed  -\n")
+  })
+}
+
 test "every stack and wall has its rate" with scenarios {
   with_tickets(year, () => {
     expected = """

@@ -32,6 +32,11 @@ test "a spreadsheet's habits make no difference" {
   expect parse(text, court()) == parse(header + good_row, court())
 }
 
+test "spaces around any cell make no difference" {
+  text = header + each(good_row, "T1,2026-03-01,East,5,B,ceiling,,\n")
+  expect parse(text.replace(",", " , "), court()) == parse(text, court())
+}
+
 test "an open ticket has no repair date and no cost" {
   [ticket] = parse(header + "T1,2026-03-01,East,5,B,ceiling,,\n", court()) else panic("one row")
   expect ticket.repaired is none and ticket.cost is none
@@ -102,6 +107,12 @@ test "ditto marks can't swallow a ticket after a caller's name that has a comma"
 test "ditto marks can't swallow a ticket that has a mistake in it" {
   second = each("T2,2/3/26,East,3,B,ceiling,,200,Lee", "T2,2026-03-02,East,3,B,ceiling,,200")
   text = "{header.trim()},caller,remarks\n{good_row.trim()},Chan,\"\n{second},\"\n"
+  expect errors(text) == ["line 2: a quoted cell runs on into another ticket's row"]
+}
+
+test "ditto marks can't swallow a ticket that has spaces after its commas" {
+  second = "T2, 2026-03-02, East, G, lobby, ceiling, , 200"
+  text = "{header.trim()},remarks\r\n{good_row.trim()},\"\r\n{second},\"\r\n"
   expect errors(text) == ["line 2: a quoted cell runs on into another ticket's row"]
 }
 
