@@ -1,6 +1,24 @@
 # Notes
 
 ## Open questions about the spec
+- **May one flat's repeated calls join its neighbors' complaints?** Today they do. If 5/F calls
+  every two weeks, then 3/F's complaint in January and 6/F's in December are in one hot spot of three
+  flats. That suits a leak that lasts. The alternative is a limit on a hot spot's whole length.
+- **May one flat's repeated calls decide between two pipes?** Today they do, if both have equally
+  many flats: one more call can move the hot spot from a drain to a wall. The alternative is to go by
+  the layout's order alone.
+- **Should a cost that may have been split at its comma be refused?** An unquoted 1,200.50 gives its
+  row a cell too many, so it's refused. But if the row also lacks its last, ignored cell, it reads as
+  HK$1 with the remark 200.50. Refusing that would also refuse a cost of 380 beside invoice 123.
+- **Are remarks of several lines needed?** We allow them, so two stray quotes can still hide a row
+  whose date and flat are both wrong. The alternative is to refuse every line break in a cell.
+- **What does a repeat cost?** We count only the first call after the repair, so it shows HK$0 if the
+  new work is billed on a later call. The alternative is to add up the calls until the next repair.
+- **Should an unlikely date be refused?** A year such as 0026 or 2062 is taken as it's written, and
+  only the summary's range of dates gives it away. The alternative is a range of years to accept.
+- **Does a larger flat cover the place of a missing one?** We chose no. If a top floor has only A and
+  C, its A isn't on B's stacks, and isn't next to C on a wall that runs A, B, C. The alternative is
+  for the layout to say which places each flat covers.
 - **How close is "close in time"?** We chose 30 days between one complaint and the next.
 - **Is a floor without flats, such as a refuge floor, still a floor?** We chose yes, since it's
   physically there. The flats just above and below it are two floors apart.
@@ -32,8 +50,7 @@
 - A ticket whose problem none of its flat's stacks or walls may cause is in no hot spot or rate. The
   summary names the problem, and it still counts in the totals, repeat repairs and diagrams.
 - A ticket with no cost adds nothing to a total, and the summary says how many there are.
-- Links make chains, so a hot spot can last longer than `--days`. A flat that keeps calling can join
-  its neighbors' complaints from different months into one.
+- Links make chains, so a hot spot can last longer than `--days`.
 - Between groups with equally many flats, a shared ticket goes to the one with more tickets, then to
   a stack before a wall, then to the first in the layout. Any other stack or wall that would link all
   of a hot spot's tickets is named with it.

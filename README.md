@@ -40,7 +40,7 @@ Both are UTF-8, so names may be Chinese. Case and surrounding spaces don't count
 
 **The tickets** are CSV, with the columns `id`, `reported`, `tower`, `floor`, `flat`, `problem`,
 `repaired` and `cost` in any order. Other columns are ignored. Write dates as 2026-03-31, and costs in
-HK$ as 1200.50. Leave `repaired` and `cost` blank until they're known.
+HK$ as 1200.50, with no comma. Leave `repaired` and `cost` blank until they're known.
 
 ## How hot spots are found
 1. Two complaints are linked if they're close in time and in floors, and one stack or wall serves
