@@ -116,6 +116,11 @@ test "ditto marks can't swallow a ticket that has spaces after its commas" {
   expect errors(text) == ["line 2: a quoted cell runs on into another ticket's row"]
 }
 
+test "ditto marks can't swallow a ticket whose date and flat are both wrong" {
+  text = "{header.trim()},remarks\n{good_row.trim()},\"\nT2,2/3/26,East,G,lobby,damp,,200,\"\n"
+  expect errors(text) == ["line 2: a quoted cell runs on into another ticket's row"]
+}
+
 test "a quote in the header can't swallow a ticket" {
   text = "{header.trim()},\"remarks\n{good_row.trim()},pipe 4\"\n"
   expect errors(text) == ["a quoted cell in the header runs on into a ticket's row"]
