@@ -225,6 +225,17 @@ test "two stray quotes in a column always refuse the file" (seed: u32, slip: Sli
   expect errors(Sheet { headings: lines[0], rows: lines[1..] }.file()) != []
 }
 
+test "two ditto marks in a column refuse the file, whatever they'd swallow" (seed: u32) {
+  var rng = random.new(seed)
+  var sheet = draw_sheet(edit rng)
+  column = sheet.draw_other_column(edit rng)
+  for at in column..sheet.headings.size { sheet.rows[0][at] = "?" }
+  for at in 0..column { sheet.rows[1][at] = "?" }
+  for row in 0..2 { sheet.rows[row][column] = `"` }
+  expect errors(sheet.file().replace("\n", each("\n", "\r\n")))
+    == ["line 2: a quoted cell runs on into another ticket's row"]
+}
+
 const remark_lines: List<Text> = [
   "",
   "no answer",
