@@ -10,8 +10,9 @@
 - **Should a cost that may have been split at its comma be refused?** An unquoted 1,200.50 gives its
   row a cell too many, so it's refused. But if the row also lacks its last, ignored cell, it reads as
   HK$1 with the remark 200.50. Refusing that would also refuse a cost of 380 beside invoice 123.
-- **Are remarks of several lines needed?** We allow them, so two stray quotes can still hide a row
-  whose date and flat are both wrong. The alternative is to refuse every line break in a cell.
+- **Are remarks of several lines needed?** We allow them, so stray quotes as in `"urgent` and
+  `pipe 4"` can still hide a row whose date and flat are both wrong. The alternative is to refuse
+  every line break in a cell.
 - **What does a repeat cost?** We count only the first call after the repair, so it shows HK$0 if the
   new work is billed on a later call. The alternative is to add up the calls until the next repair.
 - **Should an unlikely date be refused?** A year such as 0026 or 2062 is taken as it's written, and
@@ -45,8 +46,8 @@
   A row is bad if it repeats an id, has a negative cost, was repaired before it was reported, or
   names a flat that the layout lacks. So a ticket for a common area has to be taken out first.
 - A quoted cell may have several lines. But its row, or the header, is bad if the cell holds what
-  looks like a ticket's row, as happens when `"` is typed as a ditto mark. That takes eight cells or
-  more, with either a date or one of the layout's flats where a ticket has it.
+  looks like a ticket's row. That takes eight cells or more, which are between two `"` ditto marks,
+  or have a date or one of the layout's flats where a ticket has it.
 - A ticket whose problem none of its flat's stacks or walls may cause is in no hot spot or rate. The
   summary names the problem, and it still counts in the totals, repeat repairs and diagrams.
 - A ticket with no cost adds nothing to a total, and the summary says how many there are.

@@ -8,14 +8,25 @@ const min_cells = 8
 
 // `headings` are those of the tickets' file, each as its `unicode.name_key`.
 pub fn hide_a_ticket(row: [Text], headings: [Text], built: Estate) -> Bool {
-  row.any(cell => rows_inside(cell).any(cells => looks_like_a_ticket(cells, headings, built)))
+  row.any(cell => {
+    is_between_ditto_marks(cell)
+      or rows_inside(cell).any(cells => looks_like_a_ticket(cells, headings, built))
+  })
+}
+
+// A ditto mark is alone in its cell, so it's next to a comma or a line break.
+fn is_between_ditto_marks(cell: Str) -> Bool {
+  cell.bytes.first() is some(',' | '\r' | '\n')
+    and cell.bytes.last() is some(',' | '\n')
+    and rows_inside(cell).last() is some(cells)
+    and cells.size >= min_cells
 }
 
 // If its quotes are stray, a cell holds the end of one row, then any whole rows, and then the start
 // of another. That start and that end make up one more row.
 fn rows_inside(cell: Str) -> List<List<Text>> {
   (end, some(rest)) = cell.cut('\n') else return []
-  "{rest}{end}".lines().map(line => line.split(',').map(part => "{part.trim()}"))
+  "{rest}{end}".split('\n').map(line => line.split(',').map(part => "{part.trim()}"))
 }
 
 // Either its date or its flat is enough, since the row may have a mistake of its own.

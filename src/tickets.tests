@@ -110,9 +110,10 @@ test "ditto marks can't swallow a ticket that has a mistake in it" {
   expect errors(text) == ["line 2: a quoted cell runs on into another ticket's row"]
 }
 
-test "ditto marks can't swallow a ticket that has spaces after its commas" {
+test "stray quotes can't swallow a ticket that has spaces after its commas" {
+  remark = each(`"`, `pipe 4"`)
   second = "T2, 2026-03-02, East, G, lobby, ceiling, , 200"
-  text = "{header.trim()},remarks\r\n{good_row.trim()},\"\r\n{second},\"\r\n"
+  text = "{header.trim()},remarks\r\n{good_row.trim()},\"\r\n{second},{remark}\r\n"
   expect errors(text) == ["line 2: a quoted cell runs on into another ticket's row"]
 }
 
