@@ -1,7 +1,7 @@
 // These tests run the real main on a simulated machine.
 import random
 import server/scenarios { CommandResult, run_command, start_command, write_file }
-import ./fixtures { layout_text, ticket_file }
+import ./fixtures { header, layout_text, ticket_file }
 
 const year: List<Text> = [
   "a 0 East 3 B ceiling 2 1000.50",
@@ -250,6 +250,120 @@ test "a report that can't be written ends with 3" with scenarios {
     command.close_output()
     expect command.wait_for_exit(1s) == 3
     expect command.stderr().starts_with("leakspots: the report is incomplete: ")
+  })
+}
+
+// One drain and one wall serve every flat, and a damp wall may come from either.
+const drain_and_wall = """
+  \{
+    "estate": "Court",
+    "kinds": [
+      \{"name": "kitchen drain", "problems": ["kitchen ceiling", "damp wall"]},
+      \{"name": "outside wall", "problems": ["window seepage", "damp wall"]}
+    ],
+    "towers": [
+      \{
+        "name": "T1",
+        "floors": ["1", "2", "3", "5", "6"],
+        "flats": ["A", "B"],
+        "stacks": [\{"name": "K1", "kind": "kitchen drain", "flats": ["A", "B"]}],
+        "walls": [\{"name": "North", "kind": "outside wall", "flats": ["A", "B"]}]
+      }
+    ]
+  }
+  """
+
+fn with_rows(rows: [Text], scene: fn()) {
+  with_tickets([], () => {
+    write_file("layout", drain_and_wall)
+    write_file("tickets", header + rows.join("\n"))
+    scene()
+  })
+}
+
+test "a repeat costs what was billed on a later call" with scenarios {
+  rows: List<Text> = [
+    "R1,2026-01-05,T1,5,A,kitchen ceiling,2026-01-10,1800",
+    "R2,2026-02-01,T1,5,A,kitchen ceiling,,0",
+    "R3,2026-02-08,T1,5,A,kitchen ceiling,2026-02-15,9000",
+  ]
+  with_rows(rows, () => {
+    expected = """
+      Flat      Problem          Repair  Finished    Days lasted  Next ticket       HK$  Hot spot
+      T1 5/F A  kitchen ceiling  R1      2026-01-10           22  R2 +1        9,000.00  -
+
+      The repeats cost HK$9,000.00, which is already in the totals above.
+      """
+    expect printed().contains(expected)
+  })
+}
+
+const two_failed_repairs: List<Text> = [
+  "R1,2026-01-05,T1,5,A,kitchen ceiling,2026-01-10,1800",
+  "R2,2026-02-01,T1,5,A,kitchen ceiling,,100",
+  "R3,2026-02-08,T1,5,A,kitchen ceiling,2026-02-15,9000",
+  "R4,2026-02-15,T1,5,A,kitchen ceiling,,20",
+  "R5,2026-02-16,T1,5,A,kitchen ceiling,,3",
+  "R6,2026-02-16,T1,5,A,kitchen ceiling,2026-03-01,4000",
+  "R7,2026-02-09,T1,5,A,door lock,,380",
+  "R8,2026-02-09,T1,1,A,kitchen ceiling,,700",
+]
+
+test "a repeat covers its flat's calls about its problem, to the next repair's day" with scenarios {
+  with_rows(two_failed_repairs, () => {
+    expected = """
+      Flat      Problem          Repair  Finished    Days lasted  Next ticket       HK$  Hot spot
+      T1 5/F A  kitchen ceiling  R1      2026-01-10           22  R2 +2        9,120.00  -
+      T1 5/F A  kitchen ceiling  R3      2026-02-15            1  R5 +1        4,003.00  -
+
+      The repeats cost HK$13,123.00, which is already in the totals above.
+      """
+    expect printed().contains(expected)
+  })
+}
+
+test "a repeat covers no call after --to" with scenarios {
+  with_rows(two_failed_repairs, () => {
+    expected = """
+      Flat      Problem          Repair  Finished    Days lasted  Next ticket     HK$  Hot spot
+      T1 5/F A  kitchen ceiling  R1      2026-01-10           22  R2           100.00  -
+
+      The repeats cost HK$100.00, which is already in the totals above.
+      """
+    expect printed("--to 2026-02-07").contains(expected)
+  })
+}
+
+test "if a repeat's first call is before --from, its further calls are in none" with scenarios {
+  with_rows(two_failed_repairs, () => {
+    expected = """
+      Flat      Problem          Repair  Finished    Days lasted  Next ticket       HK$  Hot spot
+      T1 5/F A  kitchen ceiling  R3      2026-02-15            1  R5 +1        4,003.00  -
+
+      The repeats cost HK$4,003.00, which is already in the totals above.
+      """
+    expect printed("--from 2026-02-02").contains(expected)
+  })
+}
+
+test "--repeat-days limits only the first call, and one bill gives a repeat a cost" with scenarios {
+  rows: List<Text> = [
+    "R1,2026-01-05,T1,5,A,kitchen ceiling,2026-01-10,1800",
+    "R2,2026-01-20,T1,5,A,kitchen ceiling,,",
+    "R3,2026-06-01,T1,5,A,kitchen ceiling,,2500.50",
+    "R4,2026-01-06,T1,1,B,window seepage,2026-01-12,900",
+    "R5,2026-01-22,T1,1,B,window seepage,,",
+    "R6,2026-01-29,T1,1,B,window seepage,,",
+  ]
+  with_rows(rows, () => {
+    expected = """
+      Flat      Problem          Repair  Finished    Days lasted  Next ticket         HK$  Hot spot
+      T1 5/F A  kitchen ceiling  R1      2026-01-10           10  R2 +1          2,500.50  -
+      T1 1/F B  window seepage   R4      2026-01-12           10  R5 +1        not billed  -
+
+      The repeats cost HK$2,500.50, which is already in the totals above.
+      """
+    expect printed("--repeat-days 10").contains(expected)
   })
 }
 
