@@ -81,6 +81,18 @@ pub fn analyze(built: Estate, history: [Ticket], criteria: Criteria) -> Findings
     repeat.rests_on(history, criteria.repeat_days) and is_in_period(criteria, repeat.ticket)
   }
 
+  // A repeat covers all of the period's calls until the next repair, and no others.
+  claim every repeat in result.repeats {
+    every call: Ticket {
+      (call == repeat.ticket or repeat.further.has(call))
+        == (result.tickets.has(call) and repeat.spans(call, history))
+    }
+  }
+
+  // No ticket's cost is in the repeats twice, so they never cost more than the summary's total.
+  claim every call: Ticket { repeats.calls_in(result.repeats).count_of(call) <= 1 }
+  claim cents(repeats.calls_in(result.repeats)) <= cents(result.tickets)
+
   // The number beside a repeat, or in a diagram, is that of a hot spot that has the ticket.
   claim every id: Text { is_rank_of(result.spots, id, result.ranks_by_id.get(id)) }
 

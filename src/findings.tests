@@ -2,7 +2,7 @@
 import random { Rng }
 import ./fixtures { day, ids }
 import ./layout
-import ./model { Model, Rules }
+import ./model { Model, Relapse, Rules }
 import ./report
 import ./sketches { Call, Sketch, day_count, plain_floors }
 
@@ -110,6 +110,33 @@ test "the repeat repairs are those of the model" (seed: u32) {
     == plain.relapses().map(each => "{each.repair.id} {each.call.id} {each.days_lasted}")
 }
 
+// A repeat's cells under "Next ticket" and "HK$", with single spaces.
+fn modeled_cells(relapse: Relapse) -> Text {
+  calls = relapse.covered
+  further = if calls.size > 1 { " +{calls.size - 1}" } else { "" }
+  is_billed = calls.any(call => call.dollars is not none)
+  cost = if is_billed { "{model.dollars(calls).with_commas()}.00" } else { "not billed" }
+  "{relapse.call.id}{further} {cost}"
+}
+
+test "the report prints the model's calls and cost for each repeat, and their sum" (seed: u32) {
+  (built, found, plain) = drawn_case(seed)
+  text = report.render(built, found)
+  relapses = plain.relapses()
+  (_, some(rest)) = text.cut_text("  Hot spot\n") else {
+    expect relapses.is_empty()
+    return
+  }
+
+  // Seven words come before those cells, and one after them.
+  rows = rest.cut_text("\n\n").0.lines().map(line => line.words().list())
+  expect rows.map(words => words[7..words.size - 1].join(" ")) == relapses.map(modeled_cells)
+
+  total = relapses.sum(relapse => model.dollars(relapse.covered))
+  expect text.contains("The repeats cost HK${total.with_commas()}.00,")
+  expect total <= model.dollars(plain.calls())
+}
+
 test "tickets after the period change nothing but the count of those outside it" (seed: u32) {
   var rng = random.new(seed)
   var sketch = sketches.draw(edit rng)
@@ -127,10 +154,10 @@ test "a flat and problem with more repeats is never listed below one with fewer"
 }
 
 // The tests above would pass on estates where nothing happens.
-test "drawn estates often have close ranks, other fits and repeats" {
-  var close_ranks = 0, other_fits = 0, repeated = 0
+test "drawn estates often have close ranks, other fits, repeats and further calls" {
+  var close_ranks = 0, other_fits = 0, repeated = 0, called_again = 0
   for seed in 0..50 {
-    (built, found, _) = drawn_case(u32(seed))
+    (built, found, plain) = drawn_case(u32(seed))
     spots = found.spots
     if spots.any(a => spots.any(b => a.flat_count == b.flat_count and a.source != b.source)) {
       close_ranks += 1
@@ -141,7 +168,8 @@ test "drawn estates often have close ranks, other fits and repeats" {
     }
 
     if not found.repeats.is_empty() { repeated += 1 }
+    if plain.relapses().any(relapse => relapse.covered.size > 1) { called_again += 1 }
   }
 
-  expect close_ranks >= 10 and other_fits >= 10 and repeated >= 10
+  expect close_ranks >= 10 and other_fits >= 10 and repeated >= 10 and called_again >= 10
 }

@@ -6,7 +6,7 @@ pub data Rules { days: Int, floors: Int, repeat_days: Int, first_day: Int, last_
 
 pub data Share { complained: Int, served: Int }
 pub data Spot { run: Int, calls: List<Call> }
-pub data Relapse { repair: Call, call: Call, days_lasted: Int }
+pub data Relapse { repair: Call, call: Call, days_lasted: Int, covered: List<Call> }
 
 pub data Model { sketch: Sketch, rules: Rules }
 
@@ -132,7 +132,10 @@ fn Model.relapse(self, call: Call, calls: [Call]) -> Relapse? {
   repair = try calls.last_where(other => other.repaired == finished)
   first_after = try calls.first_where(other => other.day > finished)
   if call != first_after or call.day - finished > @rules.repeat_days { return none }
-  Relapse { repair, call, days_lasted: call.day - finished }
+  next_repair = calls.filter_map(other => other.repaired).filter(day => day >= call.day).min()
+  last_day = min(next_repair else @rules.last_day, @rules.last_day)
+  covered = calls.filter(other => call.day <= other.day <= last_day)
+  Relapse { repair, call, days_lasted: call.day - finished, covered }
 }
 
 pub fn Model.relapses(self) -> List<Relapse> {

@@ -4,8 +4,9 @@ import ./tickets { Ticket }
 
 pub data Repair { id: Text, finished: Date }
 
-// The first complaint about the same problem in the same flat, after a repair.
-pub data Repeat { repair: Repair, ticket: Ticket }
+// `ticket` is the first call about the same problem in the same flat, after a repair. `further` has
+// the calls that follow it, up to and including the day of the next repair.
+pub data Repeat { repair: Repair, ticket: Ticket, further: List<Ticket> }
 
 pub fn Repeat.days_lasted(self) -> Int { time.days_between(@repair.finished, @ticket.reported) }
 
@@ -23,6 +24,26 @@ pub spec fn Repeat.rests_on(self, list: [Ticket], max_days: Int) -> Bool {
 
 spec fn Repair.is_of(self, ticket: Ticket) -> Bool {
   ticket.id == @id and ticket.repaired == @finished
+}
+
+// The call is about the repeat's flat and problem, and was made neither before the day of its first
+// call, nor after a repair that was finished on or after that day.
+pub spec fn Repeat.spans(self, call: Ticket, list: [Ticket]) -> Bool {
+  is_same_complaint(call, @ticket)
+    and @ticket.reported <= call.reported
+    and not list.any(
+      other => is_same_complaint(other, @ticket)
+        and other.repaired is some(finished)
+        and @ticket.reported <= finished < call.reported
+    )
+}
+
+spec fn is_same_complaint(a: Ticket, b: Ticket) -> Bool {
+  a.flat == b.flat and a.problem == b.problem
+}
+
+pub spec fn calls_in(list: [Repeat]) -> [Ticket] {
+  list.flat_map(repeat => [repeat.ticket] + repeat.further)
 }
 
 // Returns the repeats of each flat and problem together, starting with those that have the most.
@@ -61,7 +82,10 @@ fn repeats_in(history: [Ticket]) -> List<Repeat> {
   var found = List<Repeat>(), done_at_last_call = 0
   for ticket in history {
     done = repairs.partition_point(repair => repair.finished < ticket.reported)
-    if done > done_at_last_call { found.push(Repeat { repair: repairs[done - 1], ticket }) }
+    if done > done_at_last_call {
+      found.push(Repeat { repair: repairs[done - 1], ticket, further: [] })
+    }
+
     done_at_last_call = done
   }
 
