@@ -13,8 +13,6 @@
 - **Are remarks of several lines needed?** We allow them, so stray quotes as in `"urgent` and
   `pipe 4"` can still hide a row whose date and flat are both wrong. The alternative is to refuse
   every line break in a cell.
-- **What does a repeat cost?** We count only the first call after the repair, so it shows HK$0 if the
-  new work is billed on a later call. The alternative is to add up the calls until the next repair.
 - **Should an unlikely date be refused?** A year such as 0026 or 2062 is taken as it's written, and
   only the summary's range of dates gives it away. The alternative is a range of years to accept.
 - **Does a larger flat cover the place of a missing one?** We chose no. If a top floor has only A and
@@ -40,6 +38,8 @@
    that a hot spot's own stack or wall links to it.
 6. No ticket is dropped in silence. It's counted in the report, or the file is refused.
 7. The order of the tickets in the file makes no difference to the report.
+8. No ticket's cost is in two repeats, so the repeats never cost more than the summary's total.
+9. Tickets reported after `--to` change no hot spot and no repeat.
 
 ## Other rules that a user would notice
 - One bad row refuses the whole file, and every bad row is listed, as far as the CSV can be parsed.
@@ -59,8 +59,8 @@
   spot has the ticket. There's no ratio if similar ones have no complaints. The only one of a kind
   ranks as if it were average.
 - Hot spots that tie in every other way are ranked by the id of their first ticket.
-- A repair fails at most once: the repeat is the first call on a later day, and it's blamed on the
-  latest repair before it.
+- A repair fails at most once: the repeat starts with the first call on a later day, and it's blamed
+  on the latest repair before that call.
 - Repeats of one problem in one flat are listed together. Those with the most in the period come
   first, and then those whose trouble began first.
 - `--from` and `--to` cut hot spots and rates off at those dates, but a repeat may still point to a

@@ -54,6 +54,19 @@ HK$ as 1200.50, with no comma. Leave `repaired` and `cost` blank until they're k
 5. Hot spots are ranked by their number of flats, then by how many percentage points that rate is
    above the others', then by cost, and then oldest first.
 
+## What a repeat costs
+A repeat starts with a flat's first call about a problem after that problem was repaired there. It
+covers that call and the flat's further calls about the problem, up to and including the day of the
+next repair. That's the first one, on any of the flat's tickets about the problem, that's finished on
+or after the day of the first call. If there's none, it covers all further calls.
+
+- "Next ticket" is the first call and the number of further ones, as in `R2 +1`. "Hot spot" is the
+  first call's.
+- HK$ is the sum of the covered calls' costs, or `not billed` if none of them has a cost.
+- `--repeat-days` limits only the first call.
+- Only calls within `--from` and `--to` are covered. If the first call is outside those dates, the
+  repeat isn't listed, and its further calls are in no repeat.
+
 ## What's proved and what's tested
 These are proved for every input that gets a report. They're about the findings, before those are put
 into words, and most are claims on `analyze` in src/findings.stet.

@@ -130,6 +130,18 @@ test "a repeat's hot spot is that of the new complaint, and not of the repair" w
   })
 }
 
+test "a repeat's hot spot is that of its first call, and not of a further one" with scenarios {
+  lines: List<Text> = [
+    "a 0 East 3 B ceiling 2",
+    "b 5 East 3 B ceiling",
+    "c 90 East 3 B ceiling",
+    "d 91 East 5 B ceiling",
+  ]
+  with_tickets(lines, () => {
+    expect printed().contains("#1 East") and printed().contains("3  b +1         not billed  -\n")
+  })
+}
+
 test "every stack and wall has its rate" with scenarios {
   with_tickets(year, () => {
     expected = """

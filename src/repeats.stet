@@ -8,6 +8,8 @@ pub data Repair { id: Text, finished: Date }
 // the calls that follow it, up to and including the day of the next repair.
 pub data Repeat { repair: Repair, ticket: Ticket, further: List<Ticket> }
 
+pub fn Repeat.calls(self) -> List<Ticket> { [@ticket] + @further }
+
 pub fn Repeat.days_lasted(self) -> Int { time.days_between(@repair.finished, @ticket.reported) }
 
 // The repair is that of a real ticket about the same flat and problem, and was finished at most
@@ -47,7 +49,7 @@ pub spec fn calls_in(list: [Repeat]) -> [Ticket] {
 }
 
 // Returns the repeats of each flat and problem together, starting with those that have the most.
-// Only a repeat's complaint has to be in the period, since a repair from before it may fail in it.
+// Only a repeat's calls have to be in the period, since a repair from before it may fail in it.
 pub fn find(by_date: [Ticket], max_days: Size, is_in_period: fn(Ticket) -> Bool) -> List<Repeat> {
   claim every repeat in result {
     repeat.rests_on(by_date, max_days) and is_in_period(repeat.ticket)
@@ -55,7 +57,7 @@ pub fn find(by_date: [Ticket], max_days: Size, is_in_period: fn(Ticket) -> Bool)
 
   histories = by_date.group_by(ticket => (ticket.flat, ticket.problem)).values()
   var lists = histories.map(history => {
-    repeats_in(history)
+    repeats_in(history, is_in_period)
       .filter(repeat => repeat.days_lasted() <= max_days and is_in_period(repeat.ticket))
   })
 
@@ -67,7 +69,7 @@ pub fn find(by_date: [Ticket], max_days: Size, is_in_period: fn(Ticket) -> Bool)
   lists.flat_map(list => list)
 }
 
-fn repeats_in(history: [Ticket]) -> List<Repeat> {
+fn repeats_in(history: [Ticket], is_in_period: fn(Ticket) -> Bool) -> List<Repeat> {
   claim every repeat in result {
     history.has(repeat.ticket)
       and history.any(first => repeat.repair.is_of(first))
@@ -78,12 +80,15 @@ fn repeats_in(history: [Ticket]) -> List<Repeat> {
     history.filter_map(ticket => Repair { id: ticket.id, finished: try ticket.repaired })
   repairs.sort_by(repair => repair.finished)
 
-  // A ticket is only a repeat if there's been a repair since the flat's last call.
+  // A ticket only starts a repeat if there's been a repair since the flat's last call. Otherwise it
+  // belongs with that call.
   var found = List<Repeat>(), done_at_last_call = 0
   for ticket in history {
     done = repairs.partition_point(repair => repair.finished < ticket.reported)
     if done > done_at_last_call {
       found.push(Repeat { repair: repairs[done - 1], ticket, further: [] })
+    } else if is_in_period(ticket) and edit found.last() is some(repeat) {
+      repeat.further.push(ticket)
     }
 
     done_at_last_call = done

@@ -1,4 +1,4 @@
-import ./fixtures { tickets_of }
+import ./fixtures { ids, tickets_of }
 
 fn found(lines: [Text]) -> List<Text> {
   find(tickets_of(lines), 365, _ => true)
@@ -32,6 +32,38 @@ test "a repair fails once, however many calls come before and after it" {
 
 test "the latest repair is blamed, even if its ticket is the older one" {
   expect found(["a 0 East 1 A damp 9", "b 1 East 1 A damp 2", "c 20 East 1 A damp"]) == ["a c 11"]
+}
+
+fn covered(lines: [Text]) -> List<Text> {
+  find(tickets_of(lines), 365, _ => true).map(repeat => ids(repeat.calls()))
+}
+
+test "a repair on the day of the first call ends the repeat with that day" {
+  expect covered([
+    "a 0 East 1 A damp 1",
+    "b 5 East 1 A damp 5",
+    "c 5 East 1 A damp",
+    "d 6 East 1 A damp",
+  ]) == ["b c", "d"]
+}
+
+test "the next repair may be on a ticket from before the repeat" {
+  expect covered([
+    "a 0 East 1 A damp 9",
+    "b 1 East 1 A damp 2",
+    "c 5 East 1 A damp 30",
+    "d 9 East 1 A damp",
+    "e 10 East 1 A damp",
+  ]) == ["c d", "e"]
+}
+
+test "calls that come too long after a repair don't join the repeat before it" {
+  expect covered([
+    "a 0 East 1 A damp 1",
+    "b 5 East 1 A damp 6",
+    "c 400 East 1 A damp",
+    "d 401 East 1 A damp",
+  ]) == ["b"]
 }
 
 test "the flat with the most repeats is first" {

@@ -93,7 +93,7 @@ fn describe_spot(built: Estate, found: Findings, spot: HotSpot) -> Text {
 }
 
 fn ticket_row(built: Estate, ticket: Ticket) -> List<Text> {
-  [ticket.id, "{ticket.reported}", built.flat_name(ticket.flat), ticket.problem, bill(ticket)]
+  [ticket.id, "{ticket.reported}", built.flat_name(ticket.flat), ticket.problem, bill([ticket])]
 }
 
 fn describe_comparison(source: Source, comparison: Comparison) -> Text {
@@ -114,7 +114,7 @@ fn repeat_section(built: Estate, found: Findings) -> Text {
     found.repeats.map(repeat => repeat_row(built, found, repeat)),
   )
 
-  cost = total_cost(found.repeats.map(repeat => repeat.ticket))
+  cost = total_cost(found.repeats.flat_map(repeat => repeat.calls()))
   text + "\nThe repeats cost HK${money(cost)}, which is already in the totals above.\n"
 }
 
@@ -126,8 +126,8 @@ fn repeat_row(built: Estate, found: Findings, repeat: Repeat) -> List<Text> {
     repeat.repair.id,
     "{repeat.repair.finished}",
     "{repeat.days_lasted()}",
-    ticket.id,
-    bill(ticket),
+    if repeat.further.is_empty() { ticket.id } else { "{ticket.id} +{repeat.further.size}" },
+    bill(repeat.calls()),
     found.ranks_by_id.get(ticket.id).map(rank => "#{rank}") else "-",
   ]
 }
@@ -174,7 +174,9 @@ fn rate_text(rate: Rate) -> Text {
 
 fn source_name(source: Source) -> Text { "{source.form.name} {source.name} ({source.kind})" }
 
-fn bill(ticket: Ticket) -> Text { ticket.cost.map(cost => money(cost)) else "not billed" }
+fn bill(list: [Ticket]) -> Text {
+  if list.all(ticket => ticket.cost is none) { "not billed" } else { money(total_cost(list)) }
+}
 
 fn date_span(by_date: [Ticket]) -> Text {
   (first, last) = (by_date[0].reported, by_date[by_date.size - 1].reported)
