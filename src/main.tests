@@ -379,6 +379,82 @@ test "--repeat-days limits only the first call, and one bill gives a repeat a co
   })
 }
 
+test "a second call about a window doesn't move the hot spot to the wall" with scenarios {
+  rows: List<Text> = [
+    "R1,2026-03-01,T1,5,A,damp wall,,1000",
+    "R2,2026-03-02,T1,3,A,kitchen ceiling,,200",
+    "R3,2026-03-03,T1,6,A,window seepage,,30",
+    "R4,2026-03-04,T1,6,A,window seepage,,4",
+  ]
+  with_rows(rows[..each(3, 4)], () => {
+    expected = """
+      #1 T1, stack K1 (kitchen drain)
+         2 flats, 2 tickets, HK$1,200.00, from 2026-03-01 to 2026-03-02.
+         Flats with complaints: 2 of 10 (20.0%) on this stack, which is the only one of its kind.
+
+         Ticket  Reported    Flat   Problem               HK$
+         R1      2026-03-01  5/F A  damp wall        1,000.00
+         R2      2026-03-02  3/F A  kitchen ceiling    200.00
+
+      Repeat repairs
+      """
+    expect printed().contains(expected)
+  })
+}
+
+test "a shared ticket goes to more different complaints, not to more calls" with scenarios {
+  rows: List<Text> = [
+    "R1,2026-03-01,T1,5,A,damp wall,,1000",
+    "R2,2026-03-02,T1,3,A,kitchen ceiling,,200",
+    "R3,2026-03-03,T1,3,A,kitchen ceiling,,0",
+    "R4,2026-03-04,T1,3,A,kitchen ceiling,,0",
+    "R5,2026-03-05,T1,5,A,window seepage,,30",
+    "R6,2026-03-06,T1,6,A,window seepage,,4",
+  ]
+  with_rows(rows, () => {
+    expected = """
+      #1 T1, wall North (outside wall)
+         2 flats, 3 tickets, HK$1,034.00, from 2026-03-01 to 2026-03-06.
+         Flats with complaints: 2 of 10 (20.0%) on this wall, which is the only one of its kind.
+
+         Ticket  Reported    Flat   Problem              HK$
+         R1      2026-03-01  5/F A  damp wall       1,000.00
+         R5      2026-03-05  5/F A  window seepage     30.00
+         R6      2026-03-06  6/F A  window seepage      4.00
+
+      Repeat repairs
+      """
+    expect printed().contains(expected)
+  })
+}
+
+test "a flat's repeated calls join its neighbors' complaints, and all are listed" with scenarios {
+  rows: List<Text> = [
+    "R1,2026-01-01,T1,3,A,kitchen ceiling,,100",
+    "R2,2026-01-25,T1,5,A,kitchen ceiling,,0",
+    "R3,2026-02-20,T1,5,A,kitchen ceiling,,0",
+    "R4,2026-03-18,T1,5,A,kitchen ceiling,,0",
+    "R5,2026-04-10,T1,6,A,kitchen ceiling,,200",
+  ]
+  with_rows(rows, () => {
+    expected = """
+      #1 T1, stack K1 (kitchen drain)
+         3 flats, 5 tickets, HK$300.00, from 2026-01-01 to 2026-04-10.
+         Flats with complaints: 3 of 10 (30.0%) on this stack, which is the only one of its kind.
+
+         Ticket  Reported    Flat   Problem             HK$
+         R1      2026-01-01  3/F A  kitchen ceiling  100.00
+         R2      2026-01-25  5/F A  kitchen ceiling    0.00
+         R3      2026-02-20  5/F A  kitchen ceiling    0.00
+         R4      2026-03-18  5/F A  kitchen ceiling    0.00
+         R5      2026-04-10  6/F A  kitchen ceiling  200.00
+
+      Repeat repairs
+      """
+    expect printed().contains(expected)
+  })
+}
+
 const example_layout: [u8] = embed "../example/layout.json"
 const example_tickets: [u8] = embed "../example/tickets.csv"
 const example_report: [u8] = embed "../example/report.txt"
