@@ -61,6 +61,38 @@ test "shuffling the rows changes nothing in the report" (seed: u32) {
   expect report_on(sketch, rules) == before
 }
 
+// For each of `calls`, the stack or wall of the hot spot that has it.
+fn causes(calls: [Call], sketch: Sketch, rules: Rules) -> List<Size?> {
+  (_, found) = analyzed(sketch, plain_floors, rules)
+  calls.map(call => found.ranks_by_id.get(call.id).map(rank => found.spots[rank - 1].source))
+}
+
+test "calling again moves no ticket to another stack or wall, unless it links more" (seed: u32) {
+  var rng = random.new(seed)
+  var sketch = sketches.draw(edit rng)
+  var rules = draw_rules(edit rng)
+
+  // A call makes no new link if it's on the same day, or if the whole period is within reach.
+  is_same_day = each(true, false)
+  if not is_same_day { rules.days = day_count }
+  calls = Model { sketch, rules }.calls()
+  before = causes(calls, sketch, rules)
+  for call in calls {
+    if rng.below(4) > 0 { continue }
+    for number in 0..=rng.below(5) {
+      again = if is_same_day {
+        call.day
+      } else {
+        call.day + rng.below(rules.last_day - call.day + 1)
+      }
+
+      sketch.calls.push(Call { ..call, id: "{call.id}-{number}", day: again, repaired: none })
+    }
+  }
+
+  expect causes(calls, sketch, rules) == before
+}
+
 // What the program finds on a drawn estate, and the model of the same one.
 fn drawn_case(seed: u32) -> (Estate, Findings, Model) {
   var rng = random.new(seed)

@@ -122,13 +122,15 @@ fn Cause.spread(self, start: Int, free: [Int], calls: [Call], reach: Reach) -> L
 fn modeled(calls: [Call], reach: Reach) -> List<Text> {
   var free = List<Int>.filled_by(calls.size, at => at), spots = List<Text>()
   loop {
-    var best = List<Int>(), best_flats = 0, best_cause = Cause.soil_1
+    var best = List<Int>(), best_flats = 0, best_complaints = 0, best_cause = Cause.soil_1
     for cause in Cause.all {
       for start in free {
         group = cause.spread(start, free, calls, reach)
         flats = Set.of(group.map(at => (calls[at].floor, calls[at].letter))).size
-        if flats > best_flats or (flats == best_flats and group.size > best.size) {
-          (best, best_flats, best_cause) = (group, flats, cause)
+        complaints =
+          Set.of(group.map(at => (calls[at].floor, calls[at].letter, calls[at].problem))).size
+        if flats > best_flats or (flats == best_flats and complaints > best_complaints) {
+          (best, best_flats, best_complaints, best_cause) = (group, flats, complaints, cause)
         }
       }
     }

@@ -52,6 +52,10 @@ fn Model.spread(self, run: Run, start: Call, free: [Call]) -> List<Call> {
 
 pub fn Spot.flat_count(self) -> Int { Set.of(@calls.map(call => call.home)).size }
 
+fn Spot.strength(self) -> (Int, Int) {
+  (@flat_count(), Set.of(@calls.map(call => (call.home, call.problem))).size)
+}
+
 pub fn dollars(calls: [Call]) -> Int { calls.sum(call => call.dollars else 0) }
 
 fn Model.strongest_group(self, free: [Call]) -> Spot {
@@ -59,9 +63,7 @@ fn Model.strongest_group(self, free: [Call]) -> Spot {
   for index, run in @sketch.runs {
     for start in free {
       group = Spot { run: index, calls: @spread(run, start, free) }
-      if (group.flat_count(), group.calls.size) > (best.flat_count(), best.calls.size) {
-        best = group
-      }
+      if group.strength() > best.strength() { best = group }
     }
   }
 
