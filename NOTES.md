@@ -4,9 +4,6 @@
 - **May one flat's repeated calls join its neighbors' complaints?** Today they do. If 5/F calls
   every two weeks, then 3/F's complaint in January and 6/F's in December are in one hot spot of three
   flats. That suits a leak that lasts. The alternative is a limit on a hot spot's whole length.
-- **May one flat's repeated calls decide between two pipes?** Today they do, if both have equally
-  many flats: one more call can move the hot spot from a drain to a wall. The alternative is to go by
-  the layout's order alone.
 - **Should a cost that may have been split at its comma be refused?** An unquoted 1,200.50 gives its
   row a cell too many, so it's refused. But if the row also lacks its last, ignored cell, it reads as
   HK$1 with the remark 200.50. Refusing that would also refuse a cost of 380 beside invoice 123.
@@ -40,6 +37,7 @@
 7. The order of the tickets in the file makes no difference to the report.
 8. No ticket's cost is in two repeats, so the repeats never cost more than the summary's total.
 9. Tickets reported after `--to` change no hot spot and no repeat.
+10. How often a flat calls about one problem never breaks a tie between two stacks or walls.
 
 ## Other rules that a user would notice
 - One bad row refuses the whole file, and every bad row is listed, as far as the CSV can be parsed.
@@ -52,9 +50,10 @@
   summary names the problem, and it still counts in the totals, repeat repairs and diagrams.
 - A ticket with no cost adds nothing to a total, and the summary says how many there are.
 - Links make chains, so a hot spot can last longer than `--days`.
-- Between groups with equally many flats, a shared ticket goes to the one with more tickets, then to
-  a stack before a wall, then to the first in the layout. Any other stack or wall that would link all
-  of a hot spot's tickets is named with it.
+- Between groups with equally many flats, a shared ticket goes to the one with more different
+  complaints, then to a stack before a wall, then to the first in the layout. All of one flat's
+  tickets about one problem count as one complaint there, but a hot spot lists and counts them all.
+- Any other stack or wall that would link all of a hot spot's tickets is named with it.
 - A flat counts in the rate of every stack or wall that may have caused its problem, whichever hot
   spot has the ticket. There's no ratio if similar ones have no complaints. The only one of a kind
   ranks as if it were average.

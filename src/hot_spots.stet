@@ -10,6 +10,7 @@ pub type HotSpot {
   pub readonly source: Size,
   pub readonly tickets: List<Ticket>,
   pub readonly flat_count: Size,
+  complaint_count: Size,
 }
   // One flat never makes a hot spot, however often it calls.
   claim any a in @tickets {
@@ -34,7 +35,12 @@ fn HotSpot.of(source: Size, take group: List<Ticket>) -> HotSpot? {
   }
 
   if group.all(ticket => ticket.flat == group[0].flat) { return none }
-  HotSpot { source, flat_count: count_flats(group), tickets: group }
+  HotSpot {
+    source,
+    flat_count: count_flats(group),
+    complaint_count: count_complaints(group),
+    tickets: group,
+  }
 }
 
 pub spec fn different_flats(list: [Ticket]) -> [Flat] {
@@ -56,9 +62,15 @@ pub fn count_flats(list: [Ticket]) -> Size {
   flats.size
 }
 
-// More flats win a contested ticket, then more tickets, and then the layout's order.
+// All of one flat's tickets about one problem are one complaint.
+fn count_complaints(list: [Ticket]) -> Size {
+  Set.of(list.map(ticket => (ticket.flat, ticket.problem))).size
+}
+
+// More flats win a contested ticket, then more different complaints, and then the layout's order,
+// in which a tower's stacks come before its walls.
 fn goes_before(a: HotSpot, b: HotSpot) -> Bool {
-  (b.flat_count, b.tickets.size, a.source) < (a.flat_count, a.tickets.size, b.source)
+  (b.flat_count, b.complaint_count, a.source) < (a.flat_count, a.complaint_count, b.source)
 }
 
 // The tickets are all from `list`, on the hot spot's own stack or wall, and joined by links.
