@@ -88,6 +88,10 @@ into words, and most are claims on `analyze` in src/findings.stet.
   that it may have caused, each counted once.
 - Each repeat is a complaint in the period, made from one to `--repeat-days` days after the repair
   that it names, which was for the same problem in the same flat.
+- A repeat covers exactly the period's calls from its flat about its problem, from the day of its
+  first call up to and including the day of the next repair.
+- No ticket is in two repeats, or in one twice. Together, the calls that they cover never cost more
+  than the summary's total.
 - The hot spot's number that's kept for a ticket, for the repeats and the diagrams, is that of the hot
   spot that has it.
 
@@ -98,13 +102,16 @@ spots is only tested, by renaming the floors of drawn estates.
 These are only tested:
 - Reading the two files: that no row is dropped, how names are matched, how dates and costs are read,
   and which flats and floors a stack or wall gets. The proofs above start from what was read.
-- Which group gets a shared ticket, that one group isn't split into several hot spots without need,
-  and which other stacks and walls are named with a hot spot.
+- Which group gets a shared ticket, and that how often a flat calls never breaks a tie for it.
+- That one group isn't split into several hot spots without need, and which other stacks and walls
+  are named with a hot spot.
 - How many flats a stack or wall serves, the rate of similar ones, and the ranking of hot spots that
   have equally many flats.
-- That every repeat repair is found, once, which of several repairs is blamed, and their order.
-- That the order of the rows makes no difference.
-- The options, the exit codes, and all printing, including the diagrams.
+- That every repeat repair is found, which call is its first, which of several repairs is blamed, and
+  their order.
+- That the order of the rows makes no difference, and that tickets reported after `--to` change no hot
+  spot and no repeat.
+- The options, the exit codes, and all printing, including the repeats' HK$ and the diagrams.
 
 src/findings.tests draws estates of up to three towers. It compares their ranked hot spots, summary
 rows, rates and repeats with a slow, independent model, src/model.tests. test/size.sh runs 32,000 flats

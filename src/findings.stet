@@ -102,12 +102,21 @@ pub fn analyze(built: Estate, history: [Ticket], criteria: Criteria) -> Findings
   rates.rank(edit spots, comparisons)
   ranks_by_id = index_ranks(spots)
   (separate, unexplained) = split_unranked(built, by_date, ranks_by_id)
+  repeated = repeats.find(history, criteria.repeat_days, ticket => criteria.covers(ticket))
 
   prove every spot in spots { spot.rests_on(by_date, built, criteria.reach) }
   proof rows_share_out(spots, separate + unexplained, by_date)
   proof costs_add_up(spots)
   prove cents(tickets_in(spots) + (separate + unexplained)) == cents(by_date)
   prove cents(by_date) <= cents(history)
+
+  prove every call: Ticket { repeats.calls_in(repeated).count_of(call) <= 1 } by {
+    repeats.calls_are_counted(repeated, call)
+    listed_once(history, call)
+  }
+
+  prove every call in repeats.calls_in(repeated) { by_date.has(call) }
+  proof part_costs_no_more(repeats.calls_in(repeated), by_date)
 
   Findings {
     criteria,
@@ -118,7 +127,7 @@ pub fn analyze(built: Estate, history: [Ticket], criteria: Criteria) -> Findings
     separate,
     unexplained,
     comparisons,
-    repeats: repeats.find(history, criteria.repeat_days, ticket => criteria.covers(ticket)),
+    repeats: repeated,
   }
 }
 

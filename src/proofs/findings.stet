@@ -47,3 +47,13 @@ proof fn costs_add_up(spots: [HotSpot]) {
 
   if spots.last() is some(last) { costs_add_up(spots[..spots.size - 1]) }
 }
+
+proof fn part_costs_no_more(part: [Ticket], list: [Ticket]) {
+  require every ticket: Ticket { part.count_of(ticket) <= list.count_of(ticket) }
+  claim cents(part) <= cents(list)
+
+  if part.last() is some(last) {
+    prove list.count_of(last) > 0
+    if list.find(last) is some(at) { part_costs_no_more(part[..part.size - 1], list.without(at)) }
+  }
+}
