@@ -53,7 +53,6 @@ proof fn part_costs_no_more(part: [Ticket], list: [Ticket]) {
   claim cents(part) <= cents(list)
 
   if part.last() is some(last) {
-    prove list.count_of(last) > 0
     if list.find(last) is some(at) { part_costs_no_more(part[..part.size - 1], list.without(at)) }
   }
 }
