@@ -109,14 +109,7 @@ pub fn analyze(built: Estate, history: [Ticket], criteria: Criteria) -> Findings
   proof costs_add_up(spots)
   prove cents(tickets_in(spots) + (separate + unexplained)) == cents(by_date)
   prove cents(by_date) <= cents(history)
-
-  prove every call: Ticket { repeats.calls_in(repeated).count_of(call) <= 1 } by {
-    repeats.calls_are_counted(repeated, call)
-    listed_once(history, call)
-  }
-
-  prove every call in repeats.calls_in(repeated) { by_date.has(call) }
-  proof part_costs_no_more(repeats.calls_in(repeated), by_date)
+  proof repeats_share_out(repeated, history, by_date)
 
   Findings {
     criteria,

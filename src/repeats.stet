@@ -139,6 +139,8 @@ fn repeats_in(history: [Ticket], is_in_period: fn(Ticket) -> Bool) -> List<Repea
     }
 
     invariant every repeat in found { history[..at].has(repeat.ticket) }
+
+    // Only the latest repeat reaches as far as the last call, so no other can have this one.
     invariant every index, repeat in found {
       at > 0 and repeat.spans(history[at - 1], history) == (index == found.size - 1)
     }

@@ -1,4 +1,5 @@
-// Why the summary's three rows have each ticket, and each cent, once.
+// Why the summary's three rows have each ticket, and each cent, once, and why the repeats have
+// none twice.
 part of findings
 
 spec fn is_part_of(list: [Ticket], part: [Ticket]) -> Bool {
@@ -52,7 +53,25 @@ proof fn part_costs_no_more(part: [Ticket], list: [Ticket]) {
   require every ticket: Ticket { part.count_of(ticket) <= list.count_of(ticket) }
   claim cents(part) <= cents(list)
 
-  if part.last() is some(last) {
-    if list.find(last) is some(at) { part_costs_no_more(part[..part.size - 1], list.without(at)) }
+  if part.last() is some(last) and list.find(last) is some(at) {
+    part_costs_no_more(part[..part.size - 1], list.without(at))
   }
+}
+
+proof fn repeats_share_out(list: [Repeat], history: [Ticket], period: [Ticket]) {
+  require are_in_order(history)
+  require every call: Ticket { repeats.times_covered(list, call) <= history.count_of(call) }
+  require every repeat in list {
+    period.has(repeat.ticket) and repeat.further.all(call => period.has(call))
+  }
+
+  claim every call: Ticket { repeats.calls_in(list).count_of(call) <= 1 }
+  claim cents(repeats.calls_in(list)) <= cents(period)
+
+  prove every call: Ticket { repeats.calls_in(list).count_of(call) <= 1 } by {
+    repeats.calls_are_counted(list, call)
+    listed_once(history, call)
+  }
+
+  part_costs_no_more(repeats.calls_in(list), period)
 }
