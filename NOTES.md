@@ -1,29 +1,7 @@
 # Notes
 
 ## Open questions about the spec
-- **May one flat's repeated calls join its neighbors' complaints?** Today they do. If 5/F calls
-  every two weeks, then 3/F's complaint in January and 6/F's in December are in one hot spot of three
-  flats. That suits a leak that lasts. The alternative is a limit on a hot spot's whole length.
-- **Should a cost that may have been split at its comma be refused?** An unquoted 1,200.50 gives its
-  row a cell too many, so it's refused. But if the row also lacks its last, ignored cell, it reads as
-  HK$1 with the remark 200.50. Refusing that would also refuse a cost of 380 beside invoice 123.
-- **Are remarks of several lines needed?** We allow them, so stray quotes as in `"urgent` and
-  `pipe 4"` can still hide a row whose date and flat are both wrong. The alternative is to refuse
-  every line break in a cell.
-- **Should an unlikely date be refused?** A year such as 0026 or 2062 is taken as it's written, and
-  only the summary's range of dates gives it away. The alternative is a range of years to accept.
-- **Does a larger flat cover the place of a missing one?** We chose no. If a top floor has only A and
-  C, its A isn't on B's stacks, and isn't next to C on a wall that runs A, B, C. The alternative is
-  for the layout to say which places each flat covers.
-- **How close is "close in time"?** We chose 30 days between one complaint and the next.
-- **Is a floor without flats, such as a refuge floor, still a floor?** We chose yes, since it's
-  physically there. The flats just above and below it are two floors apart.
-- **Who gets a ticket that two pipes could explain?** We chose the one whose group has more flats.
-  Its cost is never split.
-- **Which stacks are "similar"?** We chose those that the layout gives the same kind, in any tower.
-- **What is a "repeat repair"?** We chose the same problem in the same flat, reported within a year
-  after a finished repair. A second call while the flat is still waiting isn't one.
-- **Do costs come in a file of their own?** We chose a column of the tickets' file.
+None.
 
 ## Rules that must always hold
 1. One flat never makes a hot spot, however often it calls, and calling again doesn't raise its
@@ -33,13 +11,33 @@
 4. Complaints are only grouped if they're close in time, and near each other on one stack or wall.
 5. Two such complaints from different flats are never both left outside the hot spots. Nor is one
    that a hot spot's own stack or wall links to it.
-6. No ticket is dropped in silence. It's counted in the report, or the file is refused.
+6. No ticket is dropped in silence. It's counted in the report, or the file is refused. The one
+   exception is that stray quotes can hide a row whose date and flat are both wrong.
 7. The order of the tickets in the file makes no difference to the report.
 8. No ticket's cost is in two repeats, so the repeats never cost more than the summary's total.
 9. Tickets reported after `--to` change no hot spot and no repeat.
-10. How often a flat calls about one problem never breaks a tie between two stacks or walls.
+10. How often a flat calls about one problem never breaks a tie between two stacks or walls. That's
+    the tie for a shared ticket. The ranking of hot spots still counts the cost of every call.
 
 ## Other rules that a user would notice
+The owner has decided these:
+- A flat's repeated calls may join its neighbors' complaints over time, since that's how a lasting
+  leak looks. Links make chains, so a hot spot can last longer than `--days`.
+- Remarks of several lines are needed, and the check for stray quotes isn't to be made any sharper.
+- A cost that may have been split at its comma isn't refused, and nor is an unlikely year.
+- A larger flat doesn't cover a missing one's place. If a top floor has only A and C, its A isn't on
+  B's stacks, and isn't next to C on a wall that runs A, B, C.
+- "Close in time" is at most 30 days between one complaint and the next, unless `--days` is given.
+- A floor without flats, such as a refuge floor, is still a floor. The flats just above and below it
+  are two floors apart.
+- A ticket that two pipes could explain goes to the one whose group has more flats. Its cost is never
+  split.
+- Stacks are "similar" if the layout gives them the same kind, in any tower.
+- A repeat is the same problem in the same flat, reported within a year after a finished repair,
+  unless `--repeat-days` is given. A second call while the flat is still waiting doesn't start one.
+- Costs are a column of the tickets' file.
+
+The rest are details:
 - One bad row refuses the whole file, and every bad row is listed, as far as the CSV can be parsed.
   A row is bad if it repeats an id, has a negative cost, was repaired before it was reported, or
   names a flat that the layout lacks. So a ticket for a common area has to be taken out first.
@@ -49,7 +47,6 @@
 - A ticket whose problem none of its flat's stacks or walls may cause is in no hot spot or rate. The
   summary names the problem, and it still counts in the totals, repeat repairs and diagrams.
 - A ticket with no cost adds nothing to a total, and the summary says how many there are.
-- Links make chains, so a hot spot can last longer than `--days`.
 - Between groups with equally many flats, a shared ticket goes to the one with more different
   complaints, then to a stack before a wall, then to the first in the layout. All of one flat's
   tickets about one problem count as one complaint there, but a hot spot lists and counts them all.

@@ -42,13 +42,20 @@ Both are UTF-8, so names may be Chinese. Case and surrounding spaces don't count
 `repaired` and `cost` in any order. Other columns are ignored. Write dates as 2026-03-31, and costs in
 HK$ as 1200.50, with no comma. Leave `repaired` and `cost` blank until they're known.
 
+Three mistakes in this file aren't caught:
+- Stray quotes can hide a row whose date and flat are both wrong. If such a row ends in `pipe 4"`,
+  and the row above it in `"urgent`, it's read as part of that row's remark, and isn't counted.
+- An unquoted 1,200.50 reads as HK$1 in a row that lacks its last, ignored cell.
+- A mistyped year, such as 2062 for 2026, is taken as written.
+
 ## How hot spots are found
 1. Two complaints are linked if they're close in time and in floors, and one stack or wall serves
    both flats and may cause both problems. On a wall, they also have to be at the same or the next
    place along it.
 2. A chain of links makes a group. A group with two or more different flats may become a hot spot.
-3. Where groups share a ticket, the one with more flats gets it, with its whole cost. What's left of
-   the other is grouped again.
+3. Where groups share a ticket, the one with more flats gets it, with its whole cost. If they have
+   equally many, it goes to the one with more different complaints, where all of one flat's tickets
+   about one problem count once. What's left of the other is grouped again.
 4. A stack's or wall's rate is the share of its flats with a complaint that it may have caused. It's
    compared with all the others of its kind, taken together.
 5. Hot spots are ranked by their number of flats, then by how many percentage points that rate is
