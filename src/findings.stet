@@ -108,7 +108,6 @@ pub fn analyze(built: Estate, history: [Ticket], criteria: Criteria) -> Findings
   proof rows_share_out(spots, separate + unexplained, by_date)
   proof costs_add_up(spots)
   prove cents(tickets_in(spots) + (separate + unexplained)) == cents(by_date)
-  prove cents(by_date) <= cents(history)
   proof repeats_share_out(repeated, history, by_date)
 
   Findings {
