@@ -16,8 +16,8 @@ None.
 7. The order of the tickets in the file makes no difference to the report.
 8. No ticket's cost is in two repeats, so the repeats never cost more than the summary's total.
 9. Tickets reported after `--to` change no hot spot and no repeat.
-10. How often a flat calls about one problem never breaks a tie between two stacks or walls. That's
-    the tie for a shared ticket. The ranking of hot spots still counts the cost of every call.
+10. How often a flat calls about one problem never breaks a tie between two stacks or walls for a
+    shared ticket.
 
 ## Other rules that a user would notice
 The owner has decided these:
@@ -50,6 +50,8 @@ The rest are details:
 - Between groups with equally many flats, a shared ticket goes to the one with more different
   complaints, then to a stack before a wall, then to the first in the layout. All of one flat's
   tickets about one problem count as one complaint there, but a hot spot lists and counts them all.
+- A later call can still link a different complaint into a group, and that complaint then counts in
+  a tie. The ranking of hot spots counts the cost of every call.
 - Any other stack or wall that would link all of a hot spot's tickets is named with it.
 - A flat counts in the rate of every stack or wall that may have caused its problem, whichever hot
   spot has the ticket. There's no ratio if similar ones have no complaints. The only one of a kind
