@@ -18,6 +18,10 @@ None.
 9. Tickets reported after `--to` change no hot spot and no repeat.
 10. How often a flat calls about one problem never breaks a tie between two stacks or walls for a
     shared ticket.
+11. A hot spot is called repaired exactly when each of its tickets has a work on that stack or wall,
+    on its floor, finished on or after the day of the call, and not after `--to`.
+12. One flat's calls, however many, never make a hot spot come back after a work.
+13. Works change no hot spot's tickets or rank, and no rate, repeat, diagram or total of tickets.
 
 ## Other rules that a user would notice
 The owner has decided these:
@@ -38,12 +42,12 @@ The owner has decided these:
 - Costs are a column of the tickets' file.
 
 The rest are details:
-- One bad row refuses the whole file, and every bad row is listed, as far as the CSV can be parsed.
+- One bad ticket refuses the whole file, and every bad row is listed, as far as the CSV can be parsed.
   A row is bad if it repeats an id, has a negative cost, was repaired before it was reported, or
   names a flat that the layout lacks. So a ticket for a common area has to be taken out first.
-- A quoted cell may have several lines. But its row, or the header, is bad if the cell holds what
-  looks like a ticket's row. That takes eight cells or more, which are between two `"` ditto marks,
-  or have a date or one of the layout's flats where a ticket has it.
+- In the tickets' file, a quoted cell may have several lines. But its row, or the header, is bad if
+  the cell holds what looks like a ticket's row. That takes eight cells or more, which are between
+  two `"` ditto marks, or have a date or one of the layout's flats where a ticket has it.
 - A ticket whose problem none of its flat's stacks or walls may cause is in no hot spot or rate. The
   summary names the problem, and it still counts in the totals, repeat repairs and diagrams.
 - A ticket with no cost adds nothing to a total, and the summary says how many there are.
@@ -64,3 +68,18 @@ The rest are details:
 - `--from` and `--to` cut hot spots and rates off at those dates, but a repeat may still point to a
   repair from before `--from`.
 - Today's date is never used, so a date in the future is taken as it's written.
+
+These are about `--works`:
+- A line break is a CR or an LF. It's refused in the header, in an ignored column and in an otherwise
+  blank row too, so stray quotes can't hide a work. The row is listed by its first line.
+- The list of bad rows goes on past one with a misplaced quote or the wrong number of cells.
+- A work may have the same id as a ticket.
+- The works' total has every listed work's cost, finished or not. A work ordered after `--to` adds
+  nothing to it, but its row is still checked.
+- A work covers all of its stack's or wall's flats on its floors. An unfinished one covers their
+  calls from before and after it was ordered, however long ago that was.
+- A ticket's own `repaired` date doesn't stop it from waiting.
+- "Last call" and `quiet` go by a hot spot's newest ticket, whether or not that one is waiting.
+- A hot spot may come back after several works, and is named beside each of them. Only its own
+  tickets count, so `--from` can leave out the calls that would show it.
+- `--quiet-days` does nothing without `--works`.
