@@ -2,6 +2,7 @@
 import csv
 import time { Date }
 import unicode
+import ./csv_rows { BadRow, Header, MissingColumns, read_date, read_name }
 import ./estate { Estate, Flat }
 import ./stray_quotes
 
@@ -46,8 +47,6 @@ pub spec fn may_precede(a: Ticket, b: Ticket) -> Bool {
 // Everything that's wrong with a file, so that the office can mend it all at once.
 pub data TicketErrors { messages: List<Text> }
 
-data BadRow { reason: Text }
-
 data Row {
   id: Text,
   reported: Text,
@@ -74,7 +73,7 @@ pub fn parse(text: Str, built: Estate) -> List<Ticket> {
     invariant tickets.all_distinct(ticket => ticket.id)
     invariant every ticket in tickets { lines_by_id.has(unicode.name_key(ticket.id)) }
 
-    row = header.row(cells)
+    row = read_row(header, cells)
     {
       if stray_quotes.hide_a_ticket(cells, header.names, built) {
         fail BadRow { reason: "a quoted cell runs on into another ticket's row" }
@@ -106,61 +105,37 @@ pub fn parse(text: Str, built: Estate) -> List<Ticket> {
 // `csv.named_reader` won't do, since it refuses a repeated heading even on an ignored column.
 fn each_row(text: Str, built: Estate, handle: fn(Header, Int, [Text])) {
   var reader = csv.reader(text, ',')
-  if not reader.next() { fail BadHeader.missing_columns(row_columns) }
-  header = read_header(reader)
-  if stray_quotes.hide_a_ticket(reader.row, header.names, built) { fail BadHeader.stray_quote }
+  if not reader.next() { fail MissingColumns { names: row_columns } }
+  header = csv_rows.read_header(reader.row, reader.line, row_columns)
+  if stray_quotes.hide_a_ticket(reader.row, header.names, built) { fail QuoteInHeader {} }
 
   while reader.next() {
     if reader.row.size != header.names.size {
       fail csv.ParseError { line: reader.line, kind: :wrong_cell_count }
     }
 
-    // A spreadsheet saves a blank row as a line of commas.
-    if reader.row.all(cell => cell.is_blank()) { continue }
+    if csv_rows.is_blank_row(reader.row) { continue }
     handle(header, reader.line, reader.row)
   }
 }
 
-data Header { names: List<Text> }
-
-fn read_header(reader: csv.Reader) -> Header {
-  names = reader.row.map(name => unicode.name_key(name))
-  missing = row_columns.filter(column => not names.has(column))
-  if not missing.is_empty() { fail BadHeader.missing_columns(missing) }
-  if row_columns.any(column => names.count(name => name == column) > 1) {
-    fail csv.ParseError { line: reader.line, kind: :duplicate_column }
-  }
-
-  Header { names }
-}
-
-fn Header.row(self, cells: [Text]) -> Row {
+fn read_row(header: Header, cells: [Text]) -> Row {
   Row {
-    id: @cell(cells, "id"),
-    reported: @cell(cells, "reported"),
-    tower: @cell(cells, "tower"),
-    floor: @cell(cells, "floor"),
-    flat: @cell(cells, "flat"),
-    problem: @cell(cells, "problem"),
-    repaired: @cell(cells, "repaired"),
-    cost: @cell(cells, "cost"),
+    id: header.cell(cells, "id"),
+    reported: header.cell(cells, "reported"),
+    tower: header.cell(cells, "tower"),
+    floor: header.cell(cells, "floor"),
+    flat: header.cell(cells, "flat"),
+    problem: header.cell(cells, "problem"),
+    repaired: header.cell(cells, "repaired"),
+    cost: header.cell(cells, "cost"),
   }
 }
 
-fn Header.cell(self, cells: [Text], column: Str) -> Text {
-  at = @names.find(column) else panic("the header was checked")
-  cells[at].trim()
-}
+data QuoteInHeader {}
 
-type BadHeader = missing_columns(List<Text>) | stray_quote
-
-BadHeader is Shown {
-  fn text(self) -> Text {
-    match self {
-      :missing_columns(names) => "the header has no column for: {names.join(", ")}"
-      :stray_quote => "a quoted cell in the header runs on into a ticket's row"
-    }
-  }
+QuoteInHeader is Shown {
+  fn text(self) -> Text { "a quoted cell in the header runs on into a ticket's row" }
 }
 
 fn Row.ticket(self, built: Estate) -> Ticket {
@@ -188,28 +163,14 @@ fn Row.find_flat(self, built: Estate) -> Flat {
       and built.towers[result.tower].columns.find(@flat) == result.column
   }
 
-  index = built.tower_names.find(@tower)
-    else fail BadRow { reason: "there is no tower \"{@tower}\"" }
+  index = csv_rows.find_tower(built, @tower)
   tower = built.towers[index]
-  level = tower.floors.find(@floor)
-    else fail BadRow { reason: "{tower.name} has no floor \"{@floor}\"" }
+  level = csv_rows.find_level(tower, @floor)
   if tower.columns.find(@flat) is some(column) and tower.has_flat(level, column) {
     return Flat { tower: index, level, column }
   }
 
   fail BadRow { reason: "{tower.name} has no flat \"{@flat}\" on floor {@floor}" }
-}
-
-fn read_name(column: Str, cell: Str) -> Text {
-  if not estate.is_name(cell) {
-    fail BadRow { reason: "{column} can't be blank or have control characters" }
-  }
-
-  unicode.trim(cell)
-}
-
-fn read_date(column: Str, cell: Str) -> Date {
-  Date.read(cell) else fail BadRow { reason: "{column} \"{cell}\" isn't a date like 2026-03-31" }
 }
 
 fn read_cost(cell: Str) -> Cost {
