@@ -44,6 +44,7 @@ pub fn court() -> Estate {
 pub fn date(text: Str) -> Date { Date.read(text) else panic("that's a date") }
 
 pub const header = "id,reported,tower,floor,flat,problem,repaired,cost\n"
+pub const works_header = "id,ordered,tower,name,from,to,finished,cost\n"
 
 pub fn day(number: Int) -> Date {
   date("2026-01-01").plus_days(number) else panic("a near day")

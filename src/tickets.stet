@@ -173,7 +173,7 @@ fn Row.find_flat(self, built: Estate) -> Flat {
   fail BadRow { reason: "{tower.name} has no flat \"{@flat}\" on floor {@floor}" }
 }
 
-fn read_cost(cell: Str) -> Cost {
+pub fn read_cost(cell: Str) -> Cost {
   if Hkd.read(cell) is some(amount) and amount >= 0 { return amount }
   fail BadRow { reason: "cost \"{cell}\" isn't an amount like 1200 or 1200.50" }
 }

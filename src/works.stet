@@ -1,0 +1,134 @@
+// Works on the shared stacks and walls, and the CSV file that they come in.
+import csv
+import time { Date }
+import unicode
+import ./csv_rows { BadRow, Header, MissingColumns, read_date, read_name }
+import ./estate { Estate, Source, Tower }
+import ./tickets { Cost, Hkd, read_cost }
+
+pub data Work {
+  id: Text,
+  ordered: Date,
+  source: Size,  // a position in `Estate.sources`
+  lowest: Size,  // the levels that it should cure
+  highest: Size,
+  finished: Date?,
+  cost: Cost?,  // none until there's a bill
+}
+
+pub fn Work.billed(self) -> Cost { @cost else 0 }
+
+// Everything that's wrong with a file, so that the office can mend it all at once.
+pub data WorkErrors { messages: List<Text> }
+
+const columns: List<Text> = ["id", "ordered", "tower", "name", "from", "to", "finished", "cost"]
+
+// Returns the works in order of date and then id. Their total cost is known to fit in an Hkd.
+pub fn parse(text: Str, built: Estate) -> List<Work> {
+  rows = split_rows(text)
+  header = read_header(rows) catch e { fail WorkErrors { messages: ["{e}"] } }
+
+  var works = List<Work>(), messages = List<Text>()
+  var lines_by_id = Map<Text, Int>(), total: Hkd = 0
+  for row in rows[1..] {
+    {
+      if row.fault is some(reason) { fail BadRow { reason } }
+      if row.cells.size != header.names.size {
+        fail BadRow { reason: "{csv.ErrorKind.wrong_cell_count.message()}" }
+      }
+
+      if csv_rows.is_blank_row(row.cells) { continue }
+      id = read_name("id", header.cell(row.cells, "id"))
+      first_line = lines_by_id.get_or_insert(unicode.name_key(id), row.line)
+      work = read_work(id, header, row.cells, built)
+      if first_line != row.line { fail BadRow { reason: "{id} is also on line {first_line}" } }
+
+      total = total.checked_add(work.billed())
+        else fail BadRow { reason: "the costs are too large to add up" }
+      works.push(work)
+    } catch bad {
+      messages.push("line {row.line}: {bad.reason}")
+    }
+  }
+
+  if not messages.is_empty() { fail WorkErrors { messages } }
+  works.sort_by(work => (work.ordered, work.id[..]))
+  works
+}
+
+// A row with a `fault` couldn't be split into cells of one line each.
+data Row { line: Size, cells: List<Text> = [], fault: Text? = none }
+
+// Unlike a `csv.Reader`, this goes on after a misplaced quote, so that later rows are checked too.
+fn split_rows(text: Str) -> List<Row> {
+  var reader = csv.line_reader(','), rows = List<Row>(), unread = text.lines().reversed()
+  reader.reread_after_error = true
+  reader.max_row_bytes = text.size + 1  // No row is too long, even with a line ending added.
+  while reader.is_mid_row() or not unread.is_empty() {
+    step = reader.reread_next()
+      else if unread.pop() is some(line) { reader.add_line(line) } else { reader.end() }
+    match step {
+      :need_input => {}
+      :invalid(kind) => rows.push(Row { line: reader.line, fault: "{kind.message()}" })
+      :row if reader.row.any(cell => cell.has('\n') or cell.has('\r')) =>
+        rows.push(Row { line: reader.line, fault: "a quoted cell has a line break" })
+      :row => rows.push(Row { line: reader.line, cells: reader.row })
+    }
+  }
+
+  rows
+}
+
+data BadHeader { line: Size, reason: Text }
+
+BadHeader is Shown {
+  fn text(self) -> Text { "line {@line}: {@reason}" }
+}
+
+fn read_header(rows: [Row]) -> Header {
+  first = rows.first() else fail MissingColumns { names: columns }
+  if first.fault is some(reason) { fail BadHeader { line: first.line, reason } }
+  csv_rows.read_header(first.cells, first.line, columns)
+}
+
+fn read_work(id: Str, header: Header, cells: [Text], built: Estate) -> Work {
+  ordered = read_date("ordered", header.cell(cells, "ordered"))
+  index = find_source(built, header.cell(cells, "tower"), header.cell(cells, "name"))
+  source = built.sources[index]
+  tower = built.towers[source.tower]
+  (finished, cost) = (header.cell(cells, "finished"), header.cell(cells, "cost"))
+  work = Work {
+    id,
+    ordered,
+    source: index,
+    lowest: read_level(tower, source, header.cell(cells, "from")) else source.lowest,
+    highest: read_level(tower, source, header.cell(cells, "to")) else source.highest,
+    finished: if finished.is_empty() { none } else { read_date("finished", finished) },
+    cost: if cost.is_empty() { none } else { read_cost(cost) },
+  }
+
+  if work.lowest > work.highest { fail BadRow { reason: `"from" is above "to"` } }
+  if work.finished is some(day) and day < ordered {
+    fail BadRow { reason: "it was finished before it was ordered" }
+  }
+
+  work
+}
+
+fn find_source(built: Estate, tower_name: Str, name: Str) -> Size {
+  tower = csv_rows.find_tower(built, tower_name)
+  key = unicode.name_key(name)
+  built.sources.find_where(source => source.tower == tower and unicode.name_key(source.name) == key)
+    else fail BadRow { reason: "{built.towers[tower].name} has no stack or wall \"{name}\"" }
+}
+
+// Returns none for a blank cell.
+fn read_level(tower: Tower, source: Source, cell: Str) -> Size? {
+  if cell.is_empty() { return none }
+  level = csv_rows.find_level(tower, cell)
+  if not source.passes(level) {
+    fail BadRow { reason: "{source.form.name} {source.name} doesn't reach floor {cell}" }
+  }
+
+  level
+}
