@@ -3,6 +3,7 @@ import time { Date }
 import ./estate { Estate }
 import ./layout
 import ./tickets { Ticket }
+import ./works { Work }
 
 // East skips floor 4, has a refuge floor R, and has fewer flats at the top. Its flush pipe stops
 // at floor 5. A damp wall may come from a flush pipe or from outside.
@@ -66,6 +67,19 @@ pub fn ticket_file(lines: [Text]) -> Text {
 
 pub fn tickets_of(lines: [Text]) -> List<Ticket> {
   tickets.parse(ticket_file(lines), court()) catch _ { panic("the tickets are valid") }
+}
+
+// Makes works on East from lines of a stack or wall, its two floors, the day of the order, and the
+// day it was finished, if it was: "S1 2 5 0 10".
+pub fn works_of(lines: [Text]) -> List<Work> {
+  var text: Text = works_header
+  for at, line in lines {
+    words = line.words().list()
+    days = words[3..].map(word => "{day(word.to_int() else panic("a day's number"))}")
+    text += "w{at},{days[0]},East,{words[..3].join(",")},{days.get(1) else ""},\n"
+  }
+
+  works.parse(text, court()) catch _ { panic("the works are valid") }
 }
 
 pub fn ids(list: [Ticket]) -> Text { list.map(ticket => ticket.id).join(" ") }

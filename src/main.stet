@@ -6,8 +6,10 @@ import time { Date }
 import ./findings { Criteria }
 import ./grouping { Reach }
 import ./layout
+import ./progress
 import ./report
 import ./tickets
+import ./works
 
 // Ranks the shared pipes and walls that may lie behind an estate's repair complaints.
 data Options {
@@ -18,10 +20,16 @@ data Options {
   repeat_days: Size = 365,  // count a problem that returns within N days of a repair
   from: Date?,              // leave out tickets reported before DATE
   to: Date?,                // leave out tickets reported after DATE
+  works: cli.File?,         // the works on stacks and walls, as CSV, for an action list
+  quiet_days: Size = 90,    // with --works, a hot spot is quiet after more than N days with no call
 } where not (from is some(first) and to is some(last) and first > last), "--from is after --to"
 
 Options is cli.Cli {
-  layout as "LAYOUT", tickets as "TICKETS", from as "--from DATE", to as "--to DATE"
+  layout as "LAYOUT",
+  tickets as "TICKETS",
+  from as "--from DATE",
+  to as "--to DATE",
+  works as "--works FILE"
 }
 
 fn Options.criteria(self) -> Criteria {
@@ -47,7 +55,13 @@ fn make_report(options: Options) -> Text {
     fail BadFile { name: options.tickets.text(), messages: e.messages }
   }
 
-  report.render(built, findings.analyze(built, by_date, options.criteria()))
+  found = findings.analyze(built, by_date, options.criteria())
+  works_file = options.works else return report.render(built, found)
+  recorded = works.parse(io.read_text(works_file.path()), built) catch works.WorkErrors(e) {
+    fail BadFile { name: works_file.text(), messages: e.messages }
+  }
+
+  report.render(built, found, progress.assess(found, recorded, options.quiet_days))
 }
 
 fn main() -> u8 {

@@ -1,7 +1,7 @@
 // These tests run the real main on a simulated machine.
 import random
 import server/scenarios { CommandResult, run_command, start_command, write_file }
-import ./fixtures { header, layout_text, ticket_file }
+import ./fixtures { header, layout_text, ticket_file, works_header }
 
 const year: List<Text> = [
   "a 0 East 3 B ceiling 2 1000.50",
@@ -452,6 +452,90 @@ test "a flat's repeated calls join its neighbors' complaints, and all are listed
       Repeat repairs
       """
     expect printed().contains(expected)
+  })
+}
+
+test "with --works, a hot spot's status is under its title" with scenarios {
+  with_tickets(year, () => {
+    write_file("works", works_header)
+    expect printed("--works works").contains("(soil)\n   Status: open.\n   2 flats, 3 tickets")
+    expect printed("--works works --quiet-days 0").contains("Status: quiet.")
+    expect printed("--works works --to 2026-04-21").contains("Status: open.")
+    expect printed("--works works --to 2026-04-22").contains("Status: quiet.")
+    expect printed("--quiet-days 0") == printed()
+    expect run_command("layout tickets --works works --quiet-days -1").exit_code == 2
+    expect run_command("layout tickets --works x")
+      == CommandResult { exit_code: 2, stderr: "leakspots: \"x\": no such file or folder\n" }
+  })
+}
+
+// Each flat has its own soil pipe, and a damp wall may come from K1 or from outside.
+const stack_per_flat = """
+  \{
+    "estate": "Court",
+    "kinds": [
+      \{"name": "soil pipe", "problems": ["ceiling"]},
+      \{"name": "kitchen drain", "problems": ["damp wall"]},
+      \{"name": "outside wall", "problems": ["window", "damp wall"]}
+    ],
+    "towers": [
+      \{
+        "name": "T1",
+        "floors": ["G", "1", "2", "3", "5", "12", "12A"],
+        "flats": ["A", "B", "C", "D", "E", "F"],
+        "stacks": [
+          \{"name": "SA", "kind": "soil pipe", "flats": ["A"]},
+          \{"name": "SB", "kind": "soil pipe", "flats": ["B"]},
+          \{"name": "SC", "kind": "soil pipe", "flats": ["C"]},
+          \{"name": "SD", "kind": "soil pipe", "flats": ["D"]},
+          \{"name": "SE", "kind": "soil pipe", "flats": ["E"]},
+          \{"name": "SF", "kind": "soil pipe", "flats": ["F"]},
+          \{"name": "K1", "kind": "kitchen drain", "flats": ["A"], "from": "2"}
+        ],
+        "walls": [\{"name": "North", "kind": "outside wall", "flats": ["A", "B"]}]
+      },
+      \{
+        "name": "T2",
+        "floors": ["1", "2"],
+        "flats": ["A"],
+        "stacks": [\{"name": "SA", "kind": "soil pipe", "flats": ["A"]}]
+      }
+    ]
+  }
+  """
+
+fn with_works(ticket_rows: [Text], work_rows: [Text], scene: fn()) {
+  with_rows(ticket_rows, () => {
+    write_file("layout", stack_per_flat)
+    write_file("works", works_header + work_rows.join("\n"))
+    scene()
+  })
+}
+
+test "every bad work is printed with its file and line, even one after --to" with scenarios {
+  rows: List<Text> = [
+    "W1,2026-02-01,T1,SA,12,5,,",
+    "W2,2026-02-01,T1,SA,5,12,,",
+    "W3,2026-02-01,T1,K1,1,5,,",
+  ]
+  with_works(["R1,2026-03-05,T1,5,A,ceiling,,100"], rows, () => {
+    expected = """
+      leakspots: works: line 2: "from" is above "to"
+      leakspots: works: line 4: stack K1 doesn't reach floor 1
+      """
+    expect run_command("layout tickets --works works {each("", "--to 2026-01-31")}")
+      == CommandResult { exit_code: 1, stderr: "{expected}\n" }
+  })
+}
+
+test "stray quotes in the works' remarks give no report" with scenarios {
+  with_works(["R1,2026-03-05,T1,5,A,ceiling,,100"], [], () => {
+    rows = "W1,2026-02-01,T1,SA,,,,,\"urgent\nW2,2026-02-02,T1,SB,,,,,pipe 4\"\n"
+    write_file("works", "{works_header.trim()},remark\n{rows}")
+    expect run_command("layout tickets --works works") == CommandResult {
+      exit_code: 1,
+      stderr: "leakspots: works: line 2: a quoted cell has a line break\n",
+    }
   })
 }
 

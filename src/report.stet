@@ -4,14 +4,16 @@ import ./diagram
 import ./estate { Estate, Source }
 import ./findings { Findings }
 import ./hot_spots { HotSpot }
+import ./progress { Progress }
 import ./rates { Comparison, Rate }
 import ./repeats { Repeat }
+import ./statuses { Status }
 import ./tickets { Ticket, money, total_cost }
 
-pub fn render(built: Estate, found: Findings) -> Text {
+pub fn render(built: Estate, found: Findings, assessed: Progress? = none) -> Text {
   sections = [
     summary(built, found),
-    hot_spot_section(built, found),
+    hot_spot_section(built, found, assessed),
     repeat_section(built, found),
     rate_section(built, found),
     tower_section(built, found),
@@ -59,7 +61,7 @@ fn totals_row(label: Str, list: [Ticket]) -> List<Text> {
   [label, "{list.size}", money(total_cost(list))]
 }
 
-fn hot_spot_section(built: Estate, found: Findings) -> Text {
+fn hot_spot_section(built: Estate, found: Findings, assessed: Progress?) -> Text {
   days = found.criteria.reach.days.with_noun("day", "days")
   floors = found.criteria.reach.floors.with_noun("floor", "floors")
   var text = heading("Hot spots")
@@ -67,13 +69,18 @@ fn hot_spot_section(built: Estate, found: Findings) -> Text {
   text += "A hot spot needs two flats or more. It's a place to inspect, not a diagnosis.\n"
   if found.spots.is_empty() { return text + "\nNone found.\n" }
 
-  for at, spot in found.spots { text += "\n#{at + 1} {describe_spot(built, found, spot)}" }
+  for at, spot in found.spots {
+    status = assessed.map(each => each.statuses[at])
+    text += "\n#{at + 1} {describe_spot(built, found, spot, status)}"
+  }
+
   text
 }
 
-fn describe_spot(built: Estate, found: Findings, spot: HotSpot) -> Text {
+fn describe_spot(built: Estate, found: Findings, spot: HotSpot, status: Status?) -> Text {
   source = built.sources[spot.source]
-  var body = "{spot.flat_count} flats, {spot.tickets.size} tickets, "
+  var body = status.map(each => "Status: {each.label}.\n") else ""
+  body += "{spot.flat_count} flats, {spot.tickets.size} tickets, "
   body += "HK${money(total_cost(spot.tickets))}, {date_span(spot.tickets)}.\n"
   body += "{describe_comparison(source, found.comparisons[spot.source])}\n"
 

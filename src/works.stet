@@ -16,6 +16,8 @@ pub data Work {
   cost: Cost?,  // none until there's a bill
 }
 
+pub fn Work.reaches(self, level: Size) -> Bool { @lowest <= level <= @highest }
+
 pub fn Work.billed(self) -> Cost { @cost else 0 }
 
 // Everything that's wrong with a file, so that the office can mend it all at once.

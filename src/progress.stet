@@ -1,0 +1,38 @@
+// Everything that the report says about works, before it's put into words. It's worked out after
+// the findings, so that works can't change them.
+import time { Date }
+import ./findings { Findings }
+import ./statuses { Status, Timing }
+import ./works { Work }
+
+pub data Progress {
+  timing: Timing?,         // none if there's no day to count to, and so no hot spot
+  statuses: List<Status>,  // one for each of `Findings.spots`
+}
+
+pub fn assess(found: Findings, recorded: [Work], quiet_days: Size) -> Progress {
+  known = recorded.filter_map(work => as_it_stood(work, found.criteria.to))
+  timing = last_day(found)
+    .map(counted_to => Timing { repeat_days: found.criteria.repeat_days, quiet_days, counted_to })
+
+  by_source = known.group_by(work => work.source)
+  spot_statuses = found.spots.map(spot => {
+    statuses.status_of(
+      spot,
+      by_source.get(spot.source) else [],
+      timing else panic("a hot spot has tickets"),
+    )
+  })
+
+  Progress { timing, statuses: spot_statuses }
+}
+
+// Returns none if the work wasn't yet ordered on the day of `--to`.
+fn as_it_stood(work: Work, to: Date?) -> Work? {
+  last = to else return work
+  if work.ordered > last { return none }
+  if work.finished is some(day) and day > last { Work { ..work, finished: none } } else { work }
+}
+
+// Without `--to`, a period that has any ticket has the estate's newest one.
+fn last_day(found: Findings) -> Date? { found.criteria.to else found.tickets.last()?.reported }

@@ -1,0 +1,56 @@
+// What the works on its stack or wall have done for one hot spot.
+import time { Date }
+import ./hot_spots { HotSpot }
+import ./tickets { Ticket }
+import ./works { Work }
+
+// The most urgent comes first.
+pub table Status | label: Str {
+  came_back      | "came back"
+  open           | "open"
+  watch          | "watch"
+  ordered        | "ordered"
+  quiet          | "quiet"
+  repaired       | "repaired"
+}
+
+pub data Timing { repeat_days: Size, quiet_days: Size, counted_to: Date }
+
+pub fn last_call(spot: HotSpot) -> Date { spot.tickets[spot.tickets.size - 1].reported }
+
+// In this module, `own` has just the works on the hot spot's own stack or wall.
+pub fn waiting_tickets(spot: HotSpot, own: [Work]) -> List<Ticket> {
+  spot.tickets.filter(ticket => not own.any(work => answers(work, ticket)))
+}
+
+fn answers(work: Work, ticket: Ticket) -> Bool {
+  work.reaches(ticket.flat.level) and work.finished is some(day) and day >= ticket.reported
+}
+
+pub fn came_back_after(spot: HotSpot, work: Work, repeat_days: Size) -> Bool {
+  finished = work.finished else return false
+  calls = spot.tickets.filter(
+    ticket => work.reaches(ticket.flat.level)
+      and 1 <= time.days_between(finished, ticket.reported) <= repeat_days
+  )
+
+  are_from_several_flats(calls)
+}
+
+fn are_from_several_flats(list: [Ticket]) -> Bool {
+  list.any(ticket => ticket.flat != list[0].flat)
+}
+
+pub fn status_of(spot: HotSpot, own: [Work], timing: Timing) -> Status {
+  waiting = waiting_tickets(spot, own)
+  if waiting.is_empty() { return :repaired }
+  if waiting.all(
+    ticket => own.any(work => work.finished is none and work.reaches(ticket.flat.level))
+  ) {
+    return :ordered
+  }
+
+  if time.days_between(last_call(spot), timing.counted_to) > timing.quiet_days { return :quiet }
+  if not are_from_several_flats(waiting) { return :watch }
+  if own.any(work => came_back_after(spot, work, timing.repeat_days)) { :came_back } else { :open }
+}
