@@ -47,6 +47,11 @@ pub fn Tower.has_flat(self, level: Size, column: Size) -> Bool {
   @columns_by_level[level].has(column)
 }
 
+// A floor is printed as "12/F", whether the layout says 12 or 12/F.
+pub fn Tower.floor_name(self, level: Size) -> Text {
+  "{@floors.list[level].trim_suffix("/F").trim_suffix("/f")}/F"
+}
+
 pub type Form = stack | wall
 
 // A pipe stack or an outside wall: something that flats share, and that a leak may come from.
@@ -82,9 +87,8 @@ pub fn Estate.sources_in(self, tower: Size) -> List<Size> {
     .filter(index => @sources[index].tower == tower)
 }
 
-// A flat's name within its tower, such as "12/F A", whether the layout says 12 or 12/F.
+// A flat's name within its tower, such as "12/F A".
 pub fn Estate.flat_name(self, flat: Flat) -> Text {
   tower = @towers[flat.tower]
-  floor = tower.floors.list[flat.level].trim_suffix("/F").trim_suffix("/f")
-  "{floor}/F {tower.columns.list[flat.column]}"
+  "{tower.floor_name(flat.level)} {tower.columns.list[flat.column]}"
 }

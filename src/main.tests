@@ -539,6 +539,184 @@ test "stray quotes in the works' remarks give no report" with scenarios {
   })
 }
 
+const six_stacks_tickets: List<Text> = [
+  "R1,2026-06-01,T1,3,A,ceiling,,100",
+  "R2,2026-06-10,T1,5,A,ceiling,,100",
+  "R3,2026-01-05,T1,3,B,ceiling,,200",
+  "R4,2026-01-06,T1,5,B,ceiling,,200",
+  "R5,2026-01-07,T1,3,C,ceiling,,300",
+  "R6,2026-01-08,T1,5,C,ceiling,,300",
+  "R7,2026-06-01,T1,3,D,ceiling,,400",
+  "R8,2026-06-02,T1,5,D,ceiling,,400",
+  "R9,2026-06-20,T1,5,D,ceiling,,0",
+  "R10,2026-06-30,T1,5,D,ceiling,,0",
+  "R11,2026-06-03,T1,3,E,ceiling,,500",
+  "R12,2026-06-04,T1,5,E,ceiling,,500",
+  "R13,2026-06-05,T1,2,F,ceiling,,600",
+  "R14,2026-06-06,T1,3,F,ceiling,,600",
+  "R15,2026-06-07,T1,5,F,ceiling,,600",
+]
+
+const six_stacks_works: List<Text> = [
+  "W5,2026-06-08,T1,SF,3,5,,",
+  "W4,2026-06-03,t1,sd,3,12a,2026-06-12,18000.50",
+  "W3,2026-06-03,T1,SA,,,2026-06-10,60000",
+  "W2,2026-02-01,T1,SB,,5,,",
+  "W1,2026-03-01,T1,SE,3,,2026-03-20,42000",
+]
+
+test "works are listed by date and id, with a total of their own" with scenarios {
+  with_works(six_stacks_tickets, six_stacks_works, () => {
+    expected = """
+      Shared works
+      ============
+      Works on the stacks and walls themselves, and the hot spots that came back after them.
+
+      Work  Tower  Name  Floors        Ordered     Finished           HK$  Came back
+      W2    T1     SB    G/F to 5/F    2026-02-01  not yet     not billed  -
+      W1    T1     SE    3/F to 12A/F  2026-03-01  2026-03-20   42,000.00  #2
+      W3    T1     SA    G/F to 12A/F  2026-06-03  2026-06-10   60,000.00  -
+      W4    T1     SD    3/F to 12A/F  2026-06-03  2026-06-12   18,000.50  -
+      W5    T1     SF    3/F to 5/F    2026-06-08  not yet     not billed  -
+
+      These works cost HK$120,000.50, which isn't in the totals above.
+
+      Hot spots
+      """
+    expect printed("--works works").contains(expected)
+  })
+}
+
+const march_tickets: List<Text> = [
+  "R1,2026-03-02,T1,3,A,ceiling,,100",
+  "R2,2026-03-21,T1,5,A,ceiling,,100",
+  "R3,2026-03-02,T1,3,B,ceiling,,200",
+  "R4,2026-03-22,T1,5,B,ceiling,,200",
+  "R5,2026-03-12,T1,3,C,ceiling,,300",
+  "R6,2026-03-13,T1,3,C,ceiling,,0",
+  "R7,2026-03-21,T1,5,C,ceiling,,300",
+  "R8,2026-03-19,T1,3,D,ceiling,,400",
+  "R9,2026-03-20,T1,5,D,ceiling,,400",
+]
+
+const march_works: List<Text> = [
+  "W1,2026-02-20,T1,SA,,,2026-03-01,1000",
+  "W2,2026-02-20,T1,SB,,,2026-03-01,2000",
+  "W3,2026-02-20,T1,SC,3,3,2026-03-01,0",
+  "W4,2026-03-01,T1,SD,,,2026-03-01,4000",
+]
+
+test "--repeat-days sets how long a work has to hold" with scenarios {
+  with_works(march_tickets, march_works, () => {
+    expected = """
+      Shared works
+      ============
+      Works on the stacks and walls themselves, and the hot spots that came back after them.
+
+      Work  Tower  Name  Floors        Ordered     Finished         HK$  Came back
+      W1    T1     SA    G/F to 12A/F  2026-02-20  2026-03-01  1,000.00  #4
+      W2    T1     SB    G/F to 12A/F  2026-02-20  2026-03-01  2,000.00  -
+      W3    T1     SC    3/F           2026-02-20  2026-03-01      0.00  -
+      W4    T1     SD    G/F to 12A/F  2026-03-01  2026-03-01  4,000.00  #1
+
+      These works cost HK$7,000.00, which isn't in the totals above.
+
+      Hot spots
+      """
+    expect printed("--works works --repeat-days 20 --quiet-days 1").contains(expected)
+  })
+}
+
+const redone_tickets: List<Text> = [
+  "R1,2026-01-05,T1,3,A,ceiling,,1000",
+  "R2,2026-01-09,T1,5,A,ceiling,,2000",
+  "R3,2026-04-01,T1,3,A,ceiling,,300",
+  "R4,2026-04-06,T1,5,A,ceiling,,400",
+  "R5,2026-04-10,T1,12,A,damp wall,,50",
+  "R6,2026-04-11,T1,12A,A,damp wall,,60",
+  "R7,2026-04-12,T2,1,A,ceiling,,7",
+  "R8,2026-04-13,T2,2,A,ceiling,,8",
+]
+
+const redone_works: List<Text> = [
+  "W1,2026-01-12,T1,SA,3,5,2026-01-20,15000",
+  "W2,2026-04-15,T1,SA,,3,2026-04-25,30000",
+  "W3,2026-04-30,T1,SA,5,,2026-05-01,25000",
+  "W4,2026-05-01,T1,North,,,2026-05-20,90000",
+]
+
+test "a work names a hot spot that came back, even one since repaired" with scenarios {
+  with_works(redone_tickets, redone_works, () => {
+    expected = """
+      Shared works
+      ============
+      Works on the stacks and walls themselves, and the hot spots that came back after them.
+
+      Work  Tower  Name   Floors        Ordered     Finished          HK$  Came back
+      W1    T1     SA     3/F to 5/F    2026-01-12  2026-01-20  15,000.00  #3
+      W2    T1     SA     G/F to 3/F    2026-04-15  2026-04-25  30,000.00  -
+      W3    T1     SA     5/F to 12A/F  2026-04-30  2026-05-01  25,000.00  -
+      W4    T1     North  G/F to 12A/F  2026-05-01  2026-05-20  90,000.00  -
+
+      These works cost HK$160,000.00, which isn't in the totals above.
+
+      Hot spots
+      """
+    expect printed("--works works").contains(expected)
+  })
+}
+
+test "--to shows the works as they stood, and --from leaves none out" with scenarios {
+  with_works(redone_tickets, redone_works, () => {
+    expected = """
+      Shared works
+      ============
+      Ordered after the chosen dates: 1 work.
+      Works on the stacks and walls themselves, and the hot spots that came back after them.
+
+      Work  Tower  Name  Floors        Ordered     Finished          HK$  Came back
+      W1    T1     SA    3/F to 5/F    2026-01-12  2026-01-20  15,000.00  #2
+      W2    T1     SA    G/F to 3/F    2026-04-15  2026-04-25  30,000.00  -
+      W3    T1     SA    5/F to 12A/F  2026-04-30  not yet     25,000.00  -
+
+      These works cost HK$70,000.00, which isn't in the totals above.
+
+      Hot spots
+      """
+    expect printed("--works works --from 2026-03-01 --to 2026-04-30").contains(expected)
+  })
+}
+
+const one_flat_tickets: List<Text> = [
+  "R1,2026-03-05,T1,5,A,ceiling,,100",
+  "R2,2026-03-06,T1,5,A,ceiling,,100",
+  "R3,2026-03-07,T1,5,A,ceiling,,100",
+]
+
+const one_flat_works: List<Text> = [
+  "R1,2026-02-01,T1,K1,,,2026-02-10,",
+  "W2,2026-02-01,T1,SA,,,2026-03-01,9000",
+]
+
+test "nothing comes back after a work if only one flat calls" with scenarios {
+  with_works(one_flat_tickets, one_flat_works, () => {
+    expected = """
+      Shared works
+      ============
+      Works on the stacks and walls themselves, and the hot spots that came back after them.
+
+      Work  Tower  Name  Floors        Ordered     Finished           HK$  Came back
+      R1    T1     K1    2/F to 12A/F  2026-02-01  2026-02-10  not billed  -
+      W2    T1     SA    G/F to 12A/F  2026-02-01  2026-03-01    9,000.00  -
+
+      These works cost HK$9,000.00, which isn't in the totals above.
+
+      Hot spots
+      """
+    expect printed("--works works").contains(expected)
+  })
+}
+
 const example_layout: [u8] = embed "../example/layout.json"
 const example_tickets: [u8] = embed "../example/tickets.csv"
 const example_report: [u8] = embed "../example/report.txt"

@@ -2,12 +2,18 @@
 // the findings, so that works can't change them.
 import time { Date }
 import ./findings { Findings }
+import ./hot_spots { HotSpot }
 import ./statuses { Status, Timing }
 import ./works { Work }
+
+// `came_back` has the ranks of the hot spots that came back after the work.
+pub data Outcome { work: Work, came_back: List<Size> }
 
 pub data Progress {
   timing: Timing?,         // none if there's no day to count to, and so no hot spot
   statuses: List<Status>,  // one for each of `Findings.spots`
+  outcomes: List<Outcome>,
+  ordered_later: Int,  // the number of works ordered after the period
 }
 
 pub fn assess(found: Findings, recorded: [Work], quiet_days: Size) -> Progress {
@@ -24,7 +30,23 @@ pub fn assess(found: Findings, recorded: [Work], quiet_days: Size) -> Progress {
     )
   })
 
-  Progress { timing, statuses: spot_statuses }
+  Progress {
+    timing,
+    statuses: spot_statuses,
+    outcomes: known.map(work => outcome_of(work, found.spots, found.criteria.repeat_days)),
+    ordered_later: recorded.size - known.size,
+  }
+}
+
+fn outcome_of(work: Work, spots: [HotSpot], repeat_days: Size) -> Outcome {
+  var came_back = List<Size>()
+  for at, spot in spots {
+    if spot.source == work.source and statuses.came_back_after(spot, work, repeat_days) {
+      came_back.push(at + 1)
+    }
+  }
+
+  Outcome { work, came_back }
 }
 
 // Returns none if the work wasn't yet ordered on the day of `--to`.

@@ -4,15 +4,16 @@ import ./diagram
 import ./estate { Estate, Source }
 import ./findings { Findings }
 import ./hot_spots { HotSpot }
-import ./progress { Progress }
+import ./progress { Outcome, Progress }
 import ./rates { Comparison, Rate }
 import ./repeats { Repeat }
 import ./statuses { Status }
 import ./tickets { Ticket, money, total_cost }
 
 pub fn render(built: Estate, found: Findings, assessed: Progress? = none) -> Text {
-  sections = [
-    summary(built, found),
+  var sections: List<Text> = [summary(built, found)]
+  if assessed is some(each) { sections.push(works_section(built, each)) }
+  sections += [
     hot_spot_section(built, found, assessed),
     repeat_section(built, found),
     rate_section(built, found),
@@ -59,6 +60,46 @@ fn summary(built: Estate, found: Findings) -> Text {
 
 fn totals_row(label: Str, list: [Ticket]) -> List<Text> {
   [label, "{list.size}", money(total_cost(list))]
+}
+
+fn works_section(built: Estate, assessed: Progress) -> Text {
+  var text = heading("Shared works")
+  if assessed.ordered_later > 0 {
+    text += "Ordered after the chosen dates: {assessed.ordered_later.with_noun("work", "works")}.\n"
+  }
+
+  if assessed.outcomes.is_empty() { return text + "There are no works to report on.\n" }
+
+  text += "Works on the stacks and walls themselves, and the hot spots that came back after them.\n"
+  text += "\n" + columns(
+    ["Work", "Tower", "Name", "Floors", "Ordered", "Finished", "HK$", "Came back"],
+    [:left, :left, :left, :left, :left, :left, :right],
+    assessed.outcomes.map(outcome => work_row(built, outcome)),
+  )
+
+  cost = assessed.outcomes.sum(outcome => outcome.work.billed())
+  text + "\nThese works cost HK${money(cost)}, which isn't in the totals above.\n"
+}
+
+fn work_row(built: Estate, outcome: Outcome) -> List<Text> {
+  work = outcome.work
+  source = built.sources[work.source]
+  tower = built.towers[source.tower]
+  (lowest, highest) = (tower.floor_name(work.lowest), tower.floor_name(work.highest))
+  [
+    work.id,
+    tower.name,
+    source.name,
+    if work.lowest == work.highest { lowest } else { "{lowest} to {highest}" },
+    "{work.ordered}",
+    work.finished.map(day => "{day}") else "not yet",
+    work.cost.map(cost => money(cost)) else "not billed",
+    rank_list(outcome.came_back),
+  ]
+}
+
+fn rank_list(ranks: [Size]) -> Text {
+  if ranks.is_empty() { "-" } else { ranks.map(rank => "#{rank}").join(",") }
 }
 
 fn hot_spot_section(built: Estate, found: Findings, assessed: Progress?) -> Text {
