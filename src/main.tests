@@ -717,6 +717,145 @@ test "nothing comes back after a work if only one flat calls" with scenarios {
   })
 }
 
+// The status under each hot spot's title, in the order of their ranks.
+fn statuses_in(text: Str) -> Text {
+  text.lines().filter_map(line => line.strip_prefix("   Status: ")?.strip_suffix(".")).join(", ")
+}
+
+const old_and_new: List<Text> = [
+  "R1,2026-01-10,T1,1,A,window,,1000",
+  "R2,2026-01-10,T1,2,A,window,,2000",
+  "R3,2026-01-11,T1,12,B,window,,300",
+  "R4,2026-01-12,T1,12A,B,window,,400",
+  "R5,2026-05-01,T1,2,A,window,,50",
+  "R6,2026-05-02,T1,3,A,window,,",
+  "R7,2026-08-29,T1,1,A,ceiling,,700",
+  "R8,2026-08-30,T1,2,A,ceiling,,700",
+  "R9,2026-09-01,T1,3,A,ceiling,,700",
+  "R10,2026-02-01,T1,G,B,ceiling,,10",
+  "R11,2026-02-02,T1,1,B,ceiling,,20",
+  "R12,2026-09-01,T1,3,B,ceiling,,100",
+  "R13,2026-09-02,T1,5,B,ceiling,,200",
+  "R14,2026-12-01,T1,G,A,door lock,,380",
+]
+
+test "a stack's row covers its most urgent hot spots, and each flat once" with scenarios {
+  with_works(old_and_new, [], () => {
+    expected = """
+      Action list
+      ===========
+      Quiet means no call for more than 90 days, counted to 2026-12-01.
+
+      Tower  Name   Kind          Hot spots       HK$  Status  Flats waiting  Last call   See
+      T1     SB     soil pipe             2    330.00  open                2  2026-09-02  #2
+      T1     North  outside wall          3  3,750.00  quiet               5  2026-05-02  #4,#5,#6
+      T1     SA     soil pipe             1  2,100.00  quiet               3  2026-09-01  #1
+
+      Shared works
+      ============
+      There are no works to report on.
+
+      Hot spots
+      """
+    text = printed("--works works")
+    expect text.contains(expected)
+    expect statuses_in(text) == "quiet, open, quiet, quiet, quiet, quiet"
+  })
+}
+
+test "the action list has the six statuses in order of urgency" with scenarios {
+  with_works(six_stacks_tickets, six_stacks_works, () => {
+    expected = """
+      Action list
+      ===========
+      Quiet means no call for more than 90 days, counted to 2026-06-30.
+
+      Tower  Name  Kind       Hot spots       HK$  Status     Flats waiting  Last call   See
+      T1     SE    soil pipe          1  1,000.00  came back              2  2026-06-04  #2
+      T1     SF    soil pipe          1  1,800.00  open                   3  2026-06-07  #1
+      T1     SD    soil pipe          1    800.00  watch                  1  2026-06-30  #3
+      T1     SB    soil pipe          1    400.00  ordered                2  2026-01-06  #5
+      T1     SC    soil pipe          1    600.00  quiet                  2  2026-01-08  #4
+      T1     SA    soil pipe          1    200.00  repaired               0  2026-06-10  #6
+
+      Shared works
+      """
+    text = printed("--works works")
+    expect text.contains(expected)
+    expect statuses_in(text) == "open, came back, watch, quiet, ordered, repaired"
+  })
+}
+
+test "--quiet-days sets when a hot spot is quiet, even one that came back" with scenarios {
+  with_works(march_tickets, march_works, () => {
+    expected = """
+      Action list
+      ===========
+      Quiet means no call for more than 1 day, counted to 2026-03-22.
+
+      Tower  Name  Kind       Hot spots     HK$  Status     Flats waiting  Last call   See
+      T1     SA    soil pipe          1  200.00  came back              2  2026-03-21  #4
+      T1     SC    soil pipe          1  600.00  open                   2  2026-03-21  #2
+      T1     SB    soil pipe          1  400.00  open                   2  2026-03-22  #3
+      T1     SD    soil pipe          1  800.00  quiet                  2  2026-03-20  #1
+
+      Shared works
+      """
+    text = printed("--works works --repeat-days 20 --quiet-days 1")
+    expect text.contains(expected)
+    expect statuses_in(text) == "quiet, open, open, came back"
+  })
+}
+
+test "a work on another tower's stack, or a wall that fits, doesn't count" with scenarios {
+  with_works(redone_tickets, redone_works, () => {
+    expected = """
+      Action list
+      ===========
+      Quiet means no call for more than 90 days, counted to 2026-04-13.
+
+      Tower  Name  Kind           Hot spots       HK$  Status    Flats waiting  Last call   See
+      T2     SA    soil pipe              1     15.00  open                  2  2026-04-13  #1
+      T1     K1    kitchen drain          1    110.00  open                  2  2026-04-11  #4
+      T1     SA    soil pipe              2  3,700.00  repaired              0  2026-04-06  #2,#3
+
+      Shared works
+      """
+    text = printed("--works works")
+    expect text.contains(expected)
+    expect statuses_in(text) == "open, repaired, repaired, open"
+  })
+}
+
+test "a work that's finished after --to leaves its hot spot ordered" with scenarios {
+  with_works(redone_tickets, redone_works, () => {
+    expected = """
+      Action list
+      ===========
+      Quiet means no call for more than 90 days, counted to 2026-04-30.
+
+      Tower  Name  Kind           Hot spots     HK$  Status   Flats waiting  Last call   See
+      T2     SA    soil pipe              1   15.00  open                 2  2026-04-13  #1
+      T1     K1    kitchen drain          1  110.00  open                 2  2026-04-11  #3
+      T1     SA    soil pipe              1  700.00  ordered              1  2026-04-06  #2
+
+      Shared works
+      """
+    text = printed("--works works --from 2026-03-01 --to 2026-04-30")
+    expect text.contains(expected)
+    expect statuses_in(text) == "open, ordered, open"
+  })
+}
+
+test "with no hot spots, or no tickets, there's nothing to act on" with scenarios {
+  with_works(one_flat_tickets[..each(0, 3)], one_flat_works, () => {
+    expect printed("--works works")
+      .contains("\n\nAction list\n===========\nThere are no hot spots.\n\nShared works\n")
+    expect printed("--works works --to 2026-01-31")
+      .contains("=\nOrdered after the chosen dates: 2 works.\nThere are no works to report on.\n\n")
+  })
+}
+
 const example_layout: [u8] = embed "../example/layout.json"
 const example_tickets: [u8] = embed "../example/tickets.csv"
 const example_report: [u8] = embed "../example/report.txt"

@@ -1,17 +1,19 @@
 // Everything that the report says about works, before it's put into words. It's worked out after
 // the findings, so that works can't change them.
 import time { Date }
+import ./actions { Action }
 import ./findings { Findings }
 import ./hot_spots { HotSpot }
-import ./statuses { Status, Timing }
+import ./statuses { Standing, Timing }
 import ./works { Work }
 
 // `came_back` has the ranks of the hot spots that came back after the work.
 pub data Outcome { work: Work, came_back: List<Size> }
 
 pub data Progress {
-  timing: Timing?,         // none if there's no day to count to, and so no hot spot
-  statuses: List<Status>,  // one for each of `Findings.spots`
+  timing: Timing?,            // none if there's no day to count to, and so no hot spot
+  standings: List<Standing>,  // one for each of `Findings.spots`
+  actions: List<Action>,
   outcomes: List<Outcome>,
   ordered_later: Int,  // the number of works ordered after the period
 }
@@ -22,8 +24,8 @@ pub fn assess(found: Findings, recorded: [Work], quiet_days: Size) -> Progress {
     .map(counted_to => Timing { repeat_days: found.criteria.repeat_days, quiet_days, counted_to })
 
   by_source = known.group_by(work => work.source)
-  spot_statuses = found.spots.map(spot => {
-    statuses.status_of(
+  standings = found.spots.map(spot => {
+    statuses.standing_of(
       spot,
       by_source.get(spot.source) else [],
       timing else panic("a hot spot has tickets"),
@@ -32,7 +34,8 @@ pub fn assess(found: Findings, recorded: [Work], quiet_days: Size) -> Progress {
 
   Progress {
     timing,
-    statuses: spot_statuses,
+    actions: actions.list(found.spots, standings),
+    standings,
     outcomes: known.map(work => outcome_of(work, found.spots, found.criteria.repeat_days)),
     ordered_later: recorded.size - known.size,
   }

@@ -1,5 +1,6 @@
 // Words the findings for the estate's committee.
 import unicode { Align }
+import ./actions { Action }
 import ./diagram
 import ./estate { Estate, Source }
 import ./findings { Findings }
@@ -12,7 +13,10 @@ import ./tickets { Ticket, money, total_cost }
 
 pub fn render(built: Estate, found: Findings, assessed: Progress? = none) -> Text {
   var sections: List<Text> = [summary(built, found)]
-  if assessed is some(each) { sections.push(works_section(built, each)) }
+  if assessed is some(each) {
+    sections += [action_section(built, each), works_section(built, each)]
+  }
+
   sections += [
     hot_spot_section(built, found, assessed),
     repeat_section(built, found),
@@ -60,6 +64,35 @@ fn summary(built: Estate, found: Findings) -> Text {
 
 fn totals_row(label: Str, list: [Ticket]) -> List<Text> {
   [label, "{list.size}", money(total_cost(list))]
+}
+
+fn action_section(built: Estate, assessed: Progress) -> Text {
+  var text = heading("Action list")
+  if assessed.actions.is_empty() { return text + "There are no hot spots.\n" }
+
+  timing = assessed.timing else panic("a hot spot has tickets")
+  days = timing.quiet_days.with_noun("day", "days")
+  text += "Quiet means no call for more than {days}, counted to {timing.counted_to}.\n\n"
+  text + columns(
+    ["Tower", "Name", "Kind", "Hot spots", "HK$", "Status", "Flats waiting", "Last call", "See"],
+    [:left, :left, :left, :right, :right, :left, :right],
+    assessed.actions.map(action => action_row(built, action)),
+  )
+}
+
+fn action_row(built: Estate, action: Action) -> List<Text> {
+  source = built.sources[action.source]
+  [
+    built.towers[source.tower].name,
+    source.name,
+    source.kind,
+    "{action.spot_count}",
+    money(action.cost),
+    action.status.label,
+    "{action.flats_waiting}",
+    "{action.last_call}",
+    rank_list(action.ranks),
+  ]
 }
 
 fn works_section(built: Estate, assessed: Progress) -> Text {
@@ -111,7 +144,7 @@ fn hot_spot_section(built: Estate, found: Findings, assessed: Progress?) -> Text
   if found.spots.is_empty() { return text + "\nNone found.\n" }
 
   for at, spot in found.spots {
-    status = assessed.map(each => each.statuses[at])
+    status = assessed.map(each => each.standings[at].status)
     text += "\n#{at + 1} {describe_spot(built, found, spot, status)}"
   }
 

@@ -18,9 +18,12 @@ pub data Timing { repeat_days: Size, quiet_days: Size, counted_to: Date }
 
 pub fn last_call(spot: HotSpot) -> Date { spot.tickets[spot.tickets.size - 1].reported }
 
-// In this module, `own` has just the works on the hot spot's own stack or wall.
-pub fn waiting_tickets(spot: HotSpot, own: [Work]) -> List<Ticket> {
-  spot.tickets.filter(ticket => not own.any(work => answers(work, ticket)))
+pub data Standing { status: Status, waiting: List<Ticket> }
+
+// `own` has just the works on the hot spot's own stack or wall.
+pub fn standing_of(spot: HotSpot, own: [Work], timing: Timing) -> Standing {
+  waiting = spot.tickets.filter(ticket => not own.any(work => answers(work, ticket)))
+  Standing { status: status_of(spot, waiting, own, timing), waiting }
 }
 
 fn answers(work: Work, ticket: Ticket) -> Bool {
@@ -41,8 +44,7 @@ fn are_from_several_flats(list: [Ticket]) -> Bool {
   list.any(ticket => ticket.flat != list[0].flat)
 }
 
-pub fn status_of(spot: HotSpot, own: [Work], timing: Timing) -> Status {
-  waiting = waiting_tickets(spot, own)
+fn status_of(spot: HotSpot, waiting: [Ticket], own: [Work], timing: Timing) -> Status {
   if waiting.is_empty() { return :repaired }
   if waiting.all(
     ticket => own.any(work => work.finished is none and work.reaches(ticket.flat.level))

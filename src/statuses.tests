@@ -7,7 +7,8 @@ const two_flats: List<Text> = ["a 10 East 3 A backflow", "b 12 East 5 A backflow
 fn status(calls: [Text], done: [Text], today: Int = 15) -> Status {
   [spot] = hot_spots.find(court(), tickets_of(calls), Reach { days: 30, floors: 1 })
     else panic("one hot spot")
-  status_of(spot, works_of(done), Timing { repeat_days: 10, quiet_days: 5, counted_to: day(today) })
+  timing = Timing { repeat_days: 10, quiet_days: 5, counted_to: day(today) }
+  standing_of(spot, works_of(done), timing).status
 }
 
 test "a work answers the calls on its floors, up to and including its last day" {
