@@ -1,43 +1,10 @@
 // These tests take drawn estates from their two files to the findings.
-import random { Rng }
-import ./fixtures { day, ids }
-import ./layout
+import random
+import ./drawn { analyzed, draw_floor_names, draw_rules }
+import ./fixtures { ids }
 import ./model { Model, Relapse, Rules }
 import ./report
 import ./sketches { Call, Sketch, day_count, plain_floors }
-
-fn draw_rules(edit rng: Rng) -> Rules {
-  Rules {
-    days: rng.below(7),
-    floors: rng.below(3),
-    repeat_days: rng.below(12),
-    first_day: if rng.below(2) == 0 { 0 } else { rng.below(day_count / 2) },
-    last_day: day_count - 1 - if rng.below(2) == 0 { 0 } else { rng.below(day_count / 2 + 1) },
-  }
-}
-
-fn analyzed(sketch: Sketch, floors: [Text], rules: Rules) -> (Estate, Findings) {
-  criteria = Criteria {
-    reach: Reach { days: rules.days, floors: rules.floors },
-    repeat_days: rules.repeat_days,
-    from: if rules.first_day == 0 { none } else { day(rules.first_day) },
-    to: if rules.last_day == day_count - 1 { none } else { day(rules.last_day) },
-  }
-
-  built = layout.parse(sketch.layout_file(floors))
-  found = analyze(built, tickets.parse(sketch.ticket_file(floors), built), criteria)
-  (built, found)
-}
-
-const other_floors: List<Text> = [
-  "G", "1", "2", "3", "5", "10", "12", "12A", "15", "88", "R", "天台",
-]
-
-fn draw_floor_names(edit rng: Rng) -> List<Text> {
-  var names = copy other_floors
-  rng.shuffle(edit names)
-  names
-}
 
 test "renaming the floors, in the same physical order, changes no finding" (seed: u32) {
   var rng = random.new(seed)
