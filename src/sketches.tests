@@ -1,8 +1,8 @@
-// Draws a small estate and its complaints from a seed, and writes them as the program's two files.
+// Draws a small estate and its complaints from a seed, and writes them as the program's files.
 // There are few floors, problems, days and costs, so that overlaps and ties are common.
 import json
 import random { Rng }
-import ./fixtures { day, header }
+import ./fixtures { day, header, works_header }
 
 // Floors are counted from the bottom. They only get names when the files are written.
 pub data Home { tower: Int, floor: Int, door: Int }
@@ -156,4 +156,54 @@ fn Call.row(self, floors: [Text]) -> Text {
   repaired = @repaired.map(number => "{day(number)}") else ""
   cost = @dollars.map(dollars => "{dollars}") else ""
   "{@id},{day(@day)},{place},p{@problem},{repaired},{cost}\n"
+}
+
+// A work on one of a sketch's `runs`.
+pub data Job {
+  id: Text,
+  run: Int,
+  bottom: Int,
+  top: Int,
+  ordered: Int,
+  finished: Int?,
+  dollars: Int?,
+}
+
+// Some are ordered before the first call, and some after the last.
+pub fn Sketch.draw_jobs(self, edit rng: Rng) -> List<Job> {
+  List.filled_by(rng.below(4 * @runs.size + 1), number => {
+    index = rng.below(@runs.size)
+    run = @runs[index]
+    floor = run.bottom + rng.below(run.top - run.bottom + 1)
+    ordered = rng.below(day_count + 6) - 4
+    Job {
+      id: "w{number}",
+      run: index,
+      bottom: if rng.below(3) > 0 { run.bottom } else { floor },
+      top: if rng.below(3) > 0 { run.top } else { floor },
+      ordered,
+      finished: if rng.below(8) == 0 { none } else { ordered + rng.below(4) },
+      dollars: if rng.below(4) == 0 { none } else { 900 * rng.below(3) },
+    }
+  })
+}
+
+// A run's name is its place among its own tower's.
+pub fn Sketch.run_name(self, index: Int) -> Text {
+  "r{@runs[..index].count(run => run.tower == @runs[index].tower)}"
+}
+
+pub fn Sketch.works_file(self, jobs: [Job], floors: [Text]) -> Text {
+  var text: Text = works_header
+  for job in jobs {
+    run = @runs[job.run]
+    bottom = if job.bottom == run.bottom { "" } else { floors[job.bottom] }
+    top = if job.top == run.top { "" } else { floors[job.top] }
+    place = "T{run.tower},{@run_name(job.run)},{bottom},{top}"
+    finished = job.finished.map(number => "{day(number)}") else ""
+    cost = job.dollars.map(dollars => "{dollars}") else ""
+    text += "{job.id},{day(job.ordered)},{place},{finished},{cost}\n"
+  }
+
+  text
 }
