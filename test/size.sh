@@ -51,3 +51,25 @@ check() {
 
 check 100
 check 1
+
+# Adds 10,000 works to the one tower that has all the tickets. Each is on up to three floors.
+awk 'function below(n) { return int(rand() * n) % n }
+BEGIN {
+  srand(2)
+  print "id,ordered,tower,name,from,to,finished,cost"
+  for (id = 0; id < 10000; id++) {
+    date = sprintf("%d-%02d-%02d", 2016 + below(10), 1 + below(12), 1 + below(28))
+    name = below(2) ? "S" below(8) : "W" 2 * below(4)
+    floor = below(38)
+    printf "work%d,%s,T0,%s,%d,%d,%s,1\n",
+      id, date, name, floor, floor + below(3), below(100) ? date : ""
+  }
+}' > works.csv
+
+"$PROGRAM" layout.json tickets.csv --works works.csv > with_works
+grep -qF 'These works cost HK$10,000.00,' with_works
+test "$(grep -c '^   Status: ' with_works)" -eq "$(grep -c '^#' report)"
+
+# Apart from the two new sections and the statuses, the report is the same.
+awk '/^Action list$/ { is_new = 1 } /^Hot spots$/ { is_new = 0 } !is_new && !/^   Status: /' \
+  with_works | cmp - report
