@@ -15,8 +15,28 @@ pub data Action {
   last_call: Date,
 }
 
-// There's a standing for each of the ranked `spots`.
+// Each hot spot's stack or wall has a row that points to it, or that's more urgent.
+pub spec fn hide_no_spot(rows: [Action], spots: [HotSpot], standings: [Standing]) -> Bool {
+  standings.size == spots.size and every at, spot in spots {
+    any row in rows {
+      row.source == spot.source and row.stands_for(at + 1, standings[at].status)
+    }
+  }
+}
+
+spec fn Action.stands_for(self, rank: Int, status: Status) -> Bool {
+  Int(@status) < Int(status) or (@status == status and @ranks.any(each => each == rank))
+}
+
+pub spec fn are_by_urgency(rows: [Action]) -> Bool {
+  every at in 1..rows.size { Int(rows[at - 1].status) <= Int(rows[at].status) }
+}
+
 pub fn list(spots: [HotSpot], standings: [Standing]) -> List<Action> {
+  require standings.size == spots.size
+  claim hide_no_spot(result, spots, standings)
+  claim are_by_urgency(result)
+
   by_source = List<Size>.filled_by(spots.size, at => at).group_by(at => spots[at].source)
   var rows = by_source.map((source, positions) => action_on(source, positions, spots, standings))
   rows.sort_by(row => (Int(row.status), -row.flats_waiting, row.ranks[0]))
@@ -25,6 +45,9 @@ pub fn list(spots: [HotSpot], standings: [Standing]) -> List<Action> {
 
 // `positions` are those of the source's hot spots, of which there's at least one.
 fn action_on(source: Size, positions: [Size], spots: [HotSpot], standings: [Standing]) -> Action {
+  claim result.source == source
+  claim every at in positions { result.stands_for(at + 1, standings[at].status) }
+
   status = positions.map(at => standings[at].status).min_by(each => Int(each))
     else panic("there's a hot spot")
   urgent = positions.filter(at => standings[at].status == status)

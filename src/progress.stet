@@ -4,7 +4,7 @@ import time { Date }
 import ./actions { Action }
 import ./findings { Findings }
 import ./hot_spots { HotSpot }
-import ./statuses { Standing, Timing }
+import ./statuses { Standing, Timing, is_finished_since, two_flats_called_after }
 import ./works { Work }
 
 // `came_back` has the ranks of the hot spots that came back after the work.
@@ -18,20 +18,55 @@ pub data Progress {
   ordered_later: Int,  // the number of works ordered after the period
 }
 
+spec fn is_done_on(spot: HotSpot, work: Work, to: Date?) -> Bool {
+  work.source == spot.source and work.finished is some(day) and day <= (to else day)
+}
+
+spec fn Outcome.names_what_came_back(self, spots: [HotSpot], repeat_days: Int) -> Bool {
+  every rank: Size {
+    @came_back.has(rank)
+      == (1 <= rank <= spots.size
+        and spots[rank - 1].source == @work.source
+        and two_flats_called_after(spots[rank - 1], @work, repeat_days))
+  }
+}
+
 pub fn assess(found: Findings, recorded: [Work], quiet_days: Size) -> Progress {
-  known = recorded.filter_map(work => as_it_stood(work, found.criteria.to))
+  claim result.standings.size == found.spots.size
+
+  // A hot spot is repaired exactly when each of its tickets has a work on that stack or wall, on
+  // its floor, that was finished on or after the day of the call, and not after the period.
+  claim every at, spot in found.spots {
+    (result.standings[at].status == :repaired) == every ticket in spot.tickets {
+      any work in recorded {
+        is_done_on(spot, work, found.criteria.to) and is_finished_since(work, ticket)
+      }
+    }
+  }
+
+  // One flat's calls never make a hot spot come back, in its status or beside a work.
+  claim every at, spot in found.spots {
+    if result.standings[at].status == :came_back {
+      any work in recorded {
+        is_done_on(spot, work, found.criteria.to)
+          and two_flats_called_after(spot, work, found.criteria.repeat_days)
+      }
+    }
+  }
+
+  claim every outcome in result.outcomes {
+    outcome.names_what_came_back(found.spots, found.criteria.repeat_days)
+  }
+
+  // No hot spot is hidden behind a less urgent status, or below a less urgent row.
+  claim actions.hide_no_spot(result.actions, found.spots, result.standings)
+  claim actions.are_by_urgency(result.actions)
+
+  known = as_they_stood(recorded, found.criteria.to)
   timing = last_day(found)
     .map(counted_to => Timing { repeat_days: found.criteria.repeat_days, quiet_days, counted_to })
 
-  by_source = known.group_by(work => work.source)
-  standings = found.spots.map(spot => {
-    statuses.standing_of(
-      spot,
-      by_source.get(spot.source) else [],
-      timing else panic("a hot spot has tickets"),
-    )
-  })
-
+  standings = standings_of(found.spots, known, timing)
   Progress {
     timing,
     actions: actions.list(found.spots, standings),
@@ -41,7 +76,44 @@ pub fn assess(found: Findings, recorded: [Work], quiet_days: Size) -> Progress {
   }
 }
 
+fn standings_of(spots: [HotSpot], known: [Work], timing: Timing?) -> List<Standing> {
+  claim result.size == spots.size
+  claim every at, spot in spots {
+    (result[at].status == :repaired) == every ticket in spot.tickets {
+      any work in known {
+        work.source == spot.source and is_finished_since(work, ticket)
+      }
+    }
+  }
+
+  claim every at, spot in spots {
+    if result[at].status == :came_back {
+      timing is some(limits) and any work in known {
+        work.source == spot.source and two_flats_called_after(spot, work, limits.repeat_days)
+      }
+    }
+  }
+
+  if spots.is_empty() { return [] }
+  limits = timing else panic("a hot spot has tickets")
+  by_source = known.group_by(work => work.source)
+  var standings = List<Standing>()
+  for spot in spots {
+    own: [Work] = by_source.get(spot.source) else []
+    prove every work in own { known.has(work) and work.source == spot.source }
+    prove every work in known {
+      if work.source == spot.source { own.has(work) }
+    }
+
+    standings.push(statuses.standing_of(spot, own, limits))
+  }
+
+  standings
+}
+
 fn outcome_of(work: Work, spots: [HotSpot], repeat_days: Size) -> Outcome {
+  claim result.work == work and result.names_what_came_back(spots, repeat_days)
+
   var came_back = List<Size>()
   for at, spot in spots {
     if spot.source == work.source and statuses.came_back_after(spot, work, repeat_days) {
@@ -52,11 +124,20 @@ fn outcome_of(work: Work, spots: [HotSpot], repeat_days: Size) -> Outcome {
   Outcome { work, came_back }
 }
 
-// Returns none if the work wasn't yet ordered on the day of `--to`.
-fn as_it_stood(work: Work, to: Date?) -> Work? {
-  last = to else return work
-  if work.ordered > last { return none }
-  if work.finished is some(day) and day > last { Work { ..work, finished: none } } else { work }
+// The works that had been ordered by the day of `--to`, with any later finish left out.
+fn as_they_stood(recorded: [Work], to: Date?) -> List<Work> {
+  claim every work in result {
+    if work.finished is some(day) { day <= (to else day) and recorded.has(work) }
+  }
+
+  claim every work in recorded {
+    if work.finished is some(day) and day <= (to else day) { result.has(work) }
+  }
+
+  last = to else return recorded
+  recorded.filter(work => work.ordered <= last).map(work => {
+    if work.finished is some(day) and day > last { Work { ..work, finished: none } } else { work }
+  })
 }
 
 // Without `--to`, a period that has any ticket has the estate's newest one.

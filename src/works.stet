@@ -14,7 +14,7 @@ pub data Work {
   highest: Size,
   finished: Date?,
   cost: Cost?,  // none until there's a bill
-}
+} where ordered <= (finished else ordered)
 
 pub fn Work.reaches(self, level: Size) -> Bool { @lowest <= level <= @highest }
 
@@ -98,23 +98,23 @@ fn read_work(id: Str, header: Header, cells: [Text], built: Estate) -> Work {
   index = find_source(built, header.cell(cells, "tower"), header.cell(cells, "name"))
   source = built.sources[index]
   tower = built.towers[source.tower]
-  (finished, cost) = (header.cell(cells, "finished"), header.cell(cells, "cost"))
-  work = Work {
-    id,
-    ordered,
-    source: index,
-    lowest: read_level(tower, source, header.cell(cells, "from")) else source.lowest,
-    highest: read_level(tower, source, header.cell(cells, "to")) else source.highest,
-    finished: if finished.is_empty() { none } else { read_date("finished", finished) },
-    cost: if cost.is_empty() { none } else { read_cost(cost) },
+  lowest = read_level(tower, source, header.cell(cells, "from")) else source.lowest
+  highest = read_level(tower, source, header.cell(cells, "to")) else source.highest
+  if lowest > highest { fail BadRow { reason: `"from" is above "to"` } }
+
+  (finished_cell, cost_cell) = (header.cell(cells, "finished"), header.cell(cells, "cost"))
+  finished: Date? = if finished_cell.is_empty() {
+    none
+  } else {
+    read_date("finished", finished_cell)
   }
 
-  if work.lowest > work.highest { fail BadRow { reason: `"from" is above "to"` } }
-  if work.finished is some(day) and day < ordered {
+  if finished is some(day) and day < ordered {
     fail BadRow { reason: "it was finished before it was ordered" }
   }
 
-  work
+  cost: Cost? = if cost_cell.is_empty() { none } else { read_cost(cost_cell) }
+  Work { id, ordered, source: index, lowest, highest, finished, cost }
 }
 
 fn find_source(built: Estate, tower_name: Str, name: Str) -> Size {
