@@ -2,7 +2,9 @@
 
 `leakspots` reads a housing estate's layout and its repair tickets, and ranks the shared pipe stacks
 and outside walls that may lie behind separate complaints. Its report has the ranked hot spots, the
-repairs that didn't last, each stack's rate beside similar ones, and a diagram of each tower.
+repairs that didn't last, each stack's rate beside similar ones, and a diagram of each tower. Given
+the [works on those stacks and walls](#works-and-what-still-needs-action), it also lists what still
+needs action.
 
     stet build -o tmp/leakspots
     tmp/leakspots example/layout.json example/tickets.csv
@@ -17,13 +19,15 @@ That prints [example/report.txt](example/report.txt), whose first hot spot begin
 |-|-|-|
 | `--days N` | 30 | Link complaints at most N days apart |
 | `--floors N` | 1 | Link complaints at most N floors apart. Use 2 to reach past a silent flat or a refuge floor |
-| `--repeat-days N` | 365 | Count a problem that returns within N days after its repair |
+| `--repeat-days N` | 365 | Count a problem that returns within N days after its repair, or after a work |
 | `--from DATE`, `--to DATE` | all | Only take tickets reported on or between these dates |
+| `--works FILE` | none | Read the works on stacks and walls, and say what still needs action |
+| `--quiet-days N` | 90 | With `--works`, call a hot spot quiet after more than N days with no call |
 
 It exits with 1 for a mistake in a file, 2 for a wrong option or a file that can't be read, and 3 if
 the report couldn't be written.
 
-## The two files
+## The layout and the tickets
 Both are UTF-8, so names may be Chinese. Case and surrounding spaces don't count in a name.
 
 **The layout** is JSON. Start from [example/layout.json](example/layout.json).
@@ -74,6 +78,60 @@ or after the day of the first call. If there's none, it covers all further calls
 - Only calls within `--from` and `--to` are covered. If the first call is outside those dates, the
   repeat isn't listed, and its further calls are in no repeat.
 
+## Works, and what still needs action
+Record the works on shared stacks and walls in a third file, like [example/works.csv](example/works.csv):
+
+    id,ordered,tower,name,from,to,finished,cost
+    W1,2026-03-23,Tower 1,S1,2,5,2026-03-30,18000
+    W2,2026-04-20,Tower 1,S1,,,2026-05-18,96000
+    W3,2026-09-15,Tower 1,South,11,,,
+
+`name` is a stack or wall. `from` and `to` are the lowest and highest floors that the work should
+cure, and a blank means that end of the stack or wall. Leave `finished` and `cost` blank until they're
+known. The file is read as the tickets' is, but no cell may have a line break.
+
+    tmp/leakspots example/layout.json example/tickets.csv --works example/works.csv
+
+That prints [example/report-with-works.txt](example/report-with-works.txt), which has two more
+sections. The **action list** has a row for each stack or wall with hot spots:
+
+    Tower    Name   Kind           Hot spots        HK$  Status    Flats waiting  Last call   See
+    Tower 2  K1     kitchen drain          1   2,200.00  open                  2  2026-12-03  #3
+    Tower 1  South  outside wall           1  14,650.50  ordered               3  2026-08-25  #2
+    Tower 1  S1     soil pipe              1  14,050.00  repaired              0  2026-04-14  #1
+
+A row has the most urgent status of its hot spots: came back, open, watch, ordered, quiet, repaired.
+"See", "Flats waiting" and "Last call" cover only those with that status. Rows go by urgency, then
+most flats waiting, then the lowest number under "See".
+
+**Shared works** names each hot spot that came back after a work, even one that's been repaired since:
+
+    Work  Tower    Name   Floors        Ordered     Finished           HK$  Came back
+    W1    Tower 1  S1     2/F to 5/F    2026-03-23  2026-03-30   18,000.00  #1
+    W2    Tower 1  S1     G/F to 16/F   2026-04-20  2026-05-18   96,000.00  -
+    W3    Tower 1  South  11/F to 16/F  2026-09-15  not yet     not billed  -
+
+Only works on a hot spot's own stack or wall count. A ticket is *waiting* unless a work on its floor
+was finished on or after the day it was reported. A hot spot *came back* after a work if two or more of
+its flats, on that work's floors, have a ticket in it from 1 to `--repeat-days` days after the work was
+finished. Each hot spot's status is under its title, and is the first of these that applies:
+
+| Status | When |
+|-|-|
+| `repaired` | No ticket is waiting |
+| `ordered` | Every waiting ticket is on the floors of some unfinished work |
+| `quiet` | Its newest ticket is more than `--quiet-days` days old |
+| `watch` | The waiting tickets are all from one flat |
+| `came back` | It came back after some work |
+| `open` | Otherwise |
+
+A work ordered after `--to` is only counted, and one finished after `--to` is taken as unfinished.
+`--from` leaves out no work.
+
+A ticket's age is counted to `--to`, or else to the estate's newest ticket. So **one ticket with a
+mistyped future year makes hot spots look quiet, unless `--to` is given.** The action list says which
+day it counted to. In the same way, a future year under `finished` can make them look repaired.
+
 ## What's proved and what's tested
 These are proved for every input that gets a report. They're about the findings, before those are put
 into words, and most are claims on `analyze` in src/findings.stet.
@@ -102,13 +160,21 @@ into words, and most are claims on `analyze` in src/findings.stet.
 - The hot spot's number that's kept for a ticket, for the repeats and the diagrams, is that of the hot
   spot that has it.
 
+These are claims on `assess` in src/progress.stet, about the works:
+- A hot spot is called repaired exactly when each of its tickets has a work on that stack or wall, on
+  its floor, finished on or after the day of the call, and not after `--to`.
+- A listed work names exactly the hot spots that came back after it, which takes two different flats.
+  A hot spot only has the status `came back` if it did so after some work.
+- Each hot spot's stack or wall has a row in the action list, which either has its status and its
+  number, or a more urgent status. No row is below a less urgent one.
+
 It's also proved that a tower is built with each floor at its place in the layout's list, whatever its
 name, and that a row's flat is looked up in that tower's floors. Carrying those through to the hot
 spots is only tested, by renaming the floors of drawn estates.
 
 These are only tested:
-- Reading the two files: that no row is dropped, how names are matched, how dates and costs are read,
-  and which flats and floors a stack or wall gets. The proofs above start from what was read.
+- Reading the three files: that no row is dropped, how names are matched, how dates and costs are read,
+  and which flats and floors a stack, wall or work gets. The proofs above start from what was read.
 - Which group gets a shared ticket, and that how often a flat calls never breaks a tie for it.
 - That one group isn't split into several hot spots without need, and which other stacks and walls
   are named with a hot spot.
@@ -118,11 +184,18 @@ These are only tested:
   their order.
 - That the order of the rows makes no difference, and that tickets reported after `--to` change no hot
   spot and no repeat.
+- Which of the other five statuses a hot spot gets if it isn't repaired.
+- That a row of the action list is no more urgent than its hot spots, its figures, and the order of
+  equally urgent rows.
+- Which works are listed, their order and their total.
+- That works change nothing else in the report. The findings are made before the works are read.
 - The options, the exit codes, and all printing, including the repeats' HK$ and the diagrams.
 
 src/findings.tests draws estates of up to three towers. It compares their ranked hot spots, summary
-rows, rates and repeats with a slow, independent model, src/model.tests. test/size.sh runs 32,000 flats
-and 200,000 tickets through the built program, which takes about three seconds.
+rows, rates and repeats with a slow, independent model, src/model.tests. src/progress.tests draws
+works on them too, and compares the printed statuses and both sections with src/works_model.tests.
+test/size.sh runs 32,000 flats, 200,000 tickets and 10,000 works through the built program, which takes
+about three seconds.
 
 It isn't proved that every valid input gets a report. Arithmetic and indexes are checked as the
 program runs, and it would stop with 101 rather than print a number that had overflowed.

@@ -871,3 +871,15 @@ test "the example gives its saved report, whatever the order of its rows" (seed:
     expect printed() == example_report.utf8_lossy()
   })
 }
+
+const example_works: [u8] = embed "../example/works.csv"
+const example_report_with_works: [u8] = embed "../example/report-with-works.txt"
+
+test "the example with works gives its saved report" with scenarios {
+  with_tickets([], () => {
+    write_file("layout", example_layout)
+    write_file("tickets", example_tickets)
+    write_file("works", example_works)
+    expect printed("--works works") == example_report_with_works.utf8_lossy()
+  })
+}
