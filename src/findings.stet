@@ -104,6 +104,7 @@ pub fn analyze(built: Estate, history: [Ticket], criteria: Criteria) -> Findings
   (separate, unexplained) = split_unranked(built, by_date, ranks_by_id)
   repeated = repeats.find(history, criteria.repeat_days, ticket => criteria.covers(ticket))
 
+  // Ranking only changed the order of the hot spots.
   prove every spot in spots { spot.rests_on(by_date, built, criteria.reach) }
   proof rows_share_out(spots, separate + unexplained, by_date)
   proof costs_add_up(spots)
