@@ -184,7 +184,8 @@ These are only tested:
   their order.
 - That the order of the rows makes no difference, and that tickets reported after `--to` change no hot
   spot and no repeat.
-- Which of the other five statuses a hot spot gets if it isn't repaired.
+- Which of the other five statuses a hot spot gets if it isn't repaired, and which status is more
+  urgent than which.
 - That a row of the action list is no more urgent than its hot spots, its figures, and the order of
   equally urgent rows.
 - Which works are listed, their order and their total.
