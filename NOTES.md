@@ -1,7 +1,12 @@
 # Notes
 
 ## Open questions about the spec
-None.
+**May a later row replace a ticket's repair date or cost with a different one?** The request to merge
+rows says that each is "the last one given". But if one row says HK$500 and another HK$800, the report
+would then change when the sheet is sorted. That breaks rule 7, which the request doesn't mention. So
+such a file is still refused, with both lines, and the office clears the cell that's wrong. If the
+later row should win, rule 7 needs that exception, and so does rule 15, since pasting an old month in
+again would bring its old cost back. The refusal is in `Ledger.add`.
 
 ## Rules that must always hold
 1. One flat never makes a hot spot, however often it calls, and calling again doesn't raise its
@@ -22,6 +27,9 @@ None.
     on its floor, finished on or after the day of the call, and not after `--to`.
 12. One flat's calls, however many, never make a hot spot come back after a work.
 13. Works change no hot spot's tickets or rank, and no rate, repeat, diagram or total of tickets.
+14. A ticket and its cost are each counted once, however many rows it has.
+15. Pasting the same rows in a second time changes nothing in the report but the count of merged rows.
+16. Only rows with the same id are merged. If no id is repeated, the report says nothing of merging.
 
 ## Other rules that a user would notice
 The owner has decided these:
@@ -43,8 +51,13 @@ The owner has decided these:
 
 The rest are details:
 - One bad ticket refuses the whole file, and every bad row is listed, as far as the CSV can be parsed.
-  A row is bad if it repeats an id, has a negative cost, was repaired before it was reported, or
-  names a flat that the layout lacks. So a ticket for a common area has to be taken out first.
+  A row is bad if it disagrees with an earlier row of its id, has a negative cost, was repaired before
+  it was reported, or names a flat that the layout lacks. So a ticket for a common area has to be taken
+  out first.
+- A row is compared with its id's first row even if that one is bad. A row with a mistake of its own is
+  listed for that mistake alone.
+- If a ticket's rows spell its id differently, the report has the spelling that sorts first, such as
+  R1 before r1, whichever row it's on.
 - In the tickets' file, a quoted cell may have several lines. But its row, or the header, is bad if
   the cell holds what looks like a ticket's row. That takes eight cells or more, which are between
   two `"` ditto marks, or have a date or one of the layout's flats where a ticket has it.
@@ -73,7 +86,7 @@ These are about `--works`:
 - A line break is a CR or an LF. It's refused in the header, in an ignored column and in an otherwise
   blank row too, so stray quotes can't hide a work. The row is listed by its first line.
 - The list of bad rows goes on past one with a misplaced quote or the wrong number of cells.
-- A work may have the same id as a ticket.
+- A work may have the same id as a ticket, but not as another work.
 - The works' total has every listed work's cost, finished or not. A work ordered after `--to` adds
   nothing to it, but its row is still checked.
 - A work covers all of its stack's or wall's flats on its floors. An unfinished one covers their
