@@ -28,8 +28,8 @@ pub fn analyzed(sketch: Sketch, floors: [Text], rules: Rules) -> (Estate, Findin
   }
 
   built = layout.parse(sketch.layout_file(floors))
-  found = findings.analyze(built, tickets.parse(sketch.ticket_file(floors), built), criteria)
-  (built, found)
+  history = tickets.parse(sketch.ticket_file(floors), built)
+  (built, findings.analyze(built, history.tickets, criteria))
 }
 
 const other_floors: List<Text> = [

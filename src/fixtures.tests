@@ -66,7 +66,8 @@ pub fn ticket_file(lines: [Text]) -> Text {
 }
 
 pub fn tickets_of(lines: [Text]) -> List<Ticket> {
-  tickets.parse(ticket_file(lines), court()) catch _ { panic("the tickets are valid") }
+  file = tickets.parse(ticket_file(lines), court()) catch _ { panic("the tickets are valid") }
+  file.tickets
 }
 
 // Makes works on East from lines of a stack or wall, its two floors, the day of the order, and the

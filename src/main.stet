@@ -48,14 +48,14 @@ fn make_report(options: Options) -> Text {
     fail BadFile { name: options.layout.text(), messages: [e.message] }
   }
 
-  by_date = tickets.parse(
+  history = tickets.parse(
     io.read_text(options.tickets.path()),
     built,
   ) catch tickets.TicketErrors(e) {
     fail BadFile { name: options.tickets.text(), messages: e.messages }
   }
 
-  found = findings.analyze(built, by_date, options.criteria())
+  found = findings.analyze(built, history.tickets, options.criteria())
   works_file = options.works else return report.render(built, found)
   recorded = works.parse(io.read_text(works_file.path()), built) catch works.WorkErrors(e) {
     fail BadFile { name: works_file.text(), messages: e.messages }

@@ -4,6 +4,7 @@ import time { Date }
 import unicode
 import ./csv_rows { BadRow, Header, MissingColumns, read_date, read_name }
 import ./estate { Estate, Flat }
+import ./ledger { Ledger }
 import ./stray_quotes
 
 pub type Hkd = Decimal(2)
@@ -62,34 +63,32 @@ Row is csv.Csv
 
 const row_columns: List<Text> = csv.column_names<Row>()
 
-// Returns the tickets in order of date and then id, so that nothing later depends on the order of
-// the rows. Their total cost is known to fit in an Hkd.
-pub fn parse(text: Str, built: Estate) -> List<Ticket> {
-  claim if succeeds { are_in_order(result) }
+// `merged_rows` is the number of ticket rows less the number of tickets.
+pub data TicketFile { tickets: List<Ticket>, merged_rows: Size }
 
-  var tickets = List<Ticket>(), messages = List<Text>()
-  var lines_by_id = Map<Text, Int>(), total: Hkd = 0
+data FirstRow { line: Int, row: Row }
+
+// Returns one ticket for each id, in order of date and then id, so that nothing later depends on
+// the order of the rows. Their total cost is known to fit in an Hkd.
+pub fn parse(text: Str, built: Estate) -> TicketFile {
+  claim if succeeds { are_in_order(result.tickets) }
+
+  var merged = Ledger(), first_rows = Map<Text, FirstRow>(), messages = List<Text>()
   each_row(text, built, (header, line, cells) => {
-    invariant tickets.all_distinct(ticket => ticket.id)
-    invariant every ticket in tickets { lines_by_id.has(unicode.name_key(ticket.id)) }
-
     row = read_row(header, cells)
     {
       if stray_quotes.hide_a_ticket(cells, header.names, built) {
         fail BadRow { reason: "a quoted cell runs on into another ticket's row" }
       }
 
+      // Even a bad first row is kept, so that the rows that differ from it are listed too.
       key = unicode.name_key(unicode.trim(row.id))
-      is_repeated = lines_by_id.has(key)
-      first_line = lines_by_id.get_or_insert(key, line)
+      first = first_rows.get_or_insert(key, FirstRow { line, row })
       ticket = row.ticket(built)
-      if is_repeated {
-        fail BadRow { reason: "{ticket.id} is also on line {first_line}" }
-      }
+      differing = row.differences_from(first.row)
+      if not differing.is_empty() { fail disagreement(ticket.id, first.line, differing) }
 
-      total = total.checked_add(ticket.billed())
-        else fail BadRow { reason: "the costs are too large to add up" }
-      tickets.push(ticket)
+      merged.add(ticket, line)
     } catch bad {
       messages.push("line {line}: {bad.reason}")
     }
@@ -98,8 +97,28 @@ pub fn parse(text: Str, built: Estate) -> List<Ticket> {
   }
 
   if not messages.is_empty() { fail TicketErrors { messages } }
+  var tickets = merged.tickets()
   tickets.sort_by(ticket => (ticket.reported, ticket.id[..]))
-  tickets
+  TicketFile { tickets, merged_rows: merged.merged_rows }
+}
+
+// Of the columns that all of a ticket's rows have to agree on, returns those that differ.
+fn Row.differences_from(self, first: Row) -> List<Text> {
+  var columns = List<Text>()
+  if Date.read(@reported) != Date.read(first.reported) { columns.push("reported") }
+  if not is_same_name(@tower, first.tower) { columns.push("tower") }
+  if not is_same_name(@floor, first.floor) { columns.push("floor") }
+  if not is_same_name(@flat, first.flat) { columns.push("flat") }
+  if not is_same_name(@problem, first.problem) { columns.push("problem") }
+  columns
+}
+
+// Most are spelled alike, and then it's quicker not to make their keys.
+fn is_same_name(a: Str, b: Str) -> Bool { a == b or unicode.name_key(a) == unicode.name_key(b) }
+
+pub fn disagreement(id: Str, earlier_line: Int, columns: [Text]) -> BadRow {
+  names = columns.map(column => "\"{column}\"").join(" and ")
+  BadRow { reason: "{id} is also on line {earlier_line}, with a different {names}" }
 }
 
 // `csv.named_reader` won't do, since it refuses a repeated heading even on an ignored column.

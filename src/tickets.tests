@@ -13,7 +13,7 @@ fn error_with(before: Str, after: Str) -> Text {
 }
 
 test "a row becomes a ticket" {
-  expect parse(header + good_row, court()) == [
+  expect parse(header + good_row, court()).tickets == [
     Ticket {
       id: "T1",
       reported: date("2026-03-01"),
@@ -38,13 +38,14 @@ test "spaces around any cell make no difference" {
 }
 
 test "an open ticket has no repair date and no cost" {
-  [ticket] = parse(header + "T1,2026-03-01,East,5,B,ceiling,,\n", court()) else panic("one row")
+  [ticket] =
+    parse(header + "T1,2026-03-01,East,5,B,ceiling,,\n", court()).tickets else panic("one row")
   expect ticket.repaired is none and ticket.cost is none
 }
 
 test "tickets come out in order of date, then id" {
   rows = ["c,2026-03-02", "d,2026-03-01", "b,2026-03-02"].map(start => "{start},East,1,A,damp,,\n")
-  expect parse(header + rows.join(""), court()).map(ticket => ticket.id) == ["d", "b", "c"]
+  expect parse(header + rows.join(""), court()).tickets.map(ticket => ticket.id) == ["d", "b", "c"]
 }
 
 test "a flat that doesn't exist is refused" {
@@ -65,16 +66,87 @@ test "a cell that can't be read is refused" {
   expect error_with("1200.50", cost) == "cost \"{cost}\" isn't an amount like 1200 or 1200.50"
 }
 
-test "a ticket that's listed twice is refused, and so is every other bad row" {
+test "a row that differs from its id's first is refused, even if that one is bad too" {
   rows = good_row.replace("East", "South") + good_row.replace("T1", "t1")
-  expect errors(header + rows)
-    == [`line 2: there is no tower "South"`, "line 3: t1 is also on line 2"]
+  expect errors(header + rows) == [
+    `line 2: there is no tower "South"`,
+    `line 3: t1 is also on line 2, with a different "tower"`,
+  ]
+}
+
+const open_row = "T1,2026-03-01,East,5,B,ceiling,,\n"
+
+test "rows with one id are one ticket, and a blank cell wipes out nothing" (seed: u32) {
+  var rng = random.new(seed)
+  var rows: List<Text> = [
+    open_row,
+    "t1,2026-03-01,EAST,5, b ,Ceiling,2026-03-04,\n",
+    "\u{3000}t1 ,2026-03-01,East,5,B,ceiling,,1200.5\n",
+    ",,,,,,,\n",
+    good_row,
+  ]
+  rng.shuffle(edit rows)
+  expect parse(header + rows.join(""), court())
+    == TicketFile { ..parse(header + good_row, court()), merged_rows: 3 }
+}
+
+test "the rows of one id may differ in an ignored column" {
+  text = "{header.trim()},status\n{open_row.trim()},open\n{good_row.trim()},closed\n"
+  expect parse(text, court()).tickets == parse(header + good_row, court()).tickets
+}
+
+test "rows with different ids are different tickets, however alike they are" {
+  file = parse(header + good_row + good_row.replace("T1", each("T2", "T01", "T 1")), court())
+  expect file.tickets.size == 2 and file.merged_rows == 0
+}
+
+test "every row that differs from its id's first row is listed with that row's line" {
+  (column, before, after) = each(
+    ("reported", "03-01", "03-02"),
+    ("tower", "East", "West"),
+    ("floor", ",1,", ",2,"),
+    ("flat", ",A,", ",B,"),
+    ("problem", "ceiling", "damp"),
+  )
+  first = "T1,2026-03-01,East,1,A,ceiling,,\n"
+  other = first.replace(before, after)
+  reason = "T1 is also on line 2, with a different \"{column}\""
+  expect errors(header + first + first + other + other + first)
+    == ["line 4: {reason}", "line 5: {reason}"]
+}
+
+test "each column that differs is named" {
+  expect errors(header + good_row + good_row.replace("5,B", "3,A"))
+    == [`line 3: T1 is also on line 2, with a different "floor" and "flat"`]
+}
+
+test "a good row doesn't make up for a bad one with the same id" {
+  (before, after) = each(("1200.50", "-1"), ("03-04", "02-28"), ("03-04", "04-31"))
+  bad = good_row.replace(before, after)
+  expect errors(header + bad + good_row) == ["line 2: {error_with(before, after)}"]
+  expect errors(header + good_row + bad) == ["line 3: {error_with(before, after)}"]
+}
+
+test "two different repair dates or costs are refused, whichever comes first" {
+  (column, before, after) =
+    each(("repaired", "03-04", "03-05"), ("cost", "1200.50", "1200.51"), ("cost", "1200.50", "0"))
+  var rows: List<Text> = [good_row, open_row, good_row.replace(before, after)]
+  if each(false, true) { rows.reverse() }
+  expect errors(header + open_row + rows.join(""))
+    == ["line 5: T1 is also on line 3, with a different \"{column}\""]
 }
 
 test "costs that can't be added up are refused" {
   row = good_row.replace("1200.50", "90000000000000000")
   expect errors(header + row + row.replace("T1", "T2"))
     == ["line 3: the costs are too large to add up"]
+}
+
+test "a ticket's cost counts once toward the largest total, whichever row gives it" {
+  row = good_row.replace("1200.50", "90000000000000000")
+  expect errors(header + row + open_row + row) == []
+  expect errors(header + open_row + row.replace("T1", "T2") + row)
+    == ["line 4: the costs are too large to add up"]
 }
 
 test "every column is needed, in every row" {
@@ -141,7 +213,7 @@ test "a damaged row is read or refused, and never dropped" (position: u8, byte: 
   var row = copy good_row.bytes
   row[Int(position) % row.size] = byte
   text = header + row.utf8_lossy()
-  expect not errors(text).is_empty() or parse(text, court()).size == 1
+  expect not errors(text).is_empty() or parse(text, court()).tickets.size == 1
 }
 
 // The rest draws whole files. Each cell is kept as it's typed, with any quotes.
