@@ -56,12 +56,13 @@ fn make_report(options: Options) -> Text {
   }
 
   found = findings.analyze(built, history.tickets, options.criteria())
-  works_file = options.works else return report.render(built, found)
+  works_file = options.works else return report.render(built, found, none, history.merged_rows)
   recorded = works.parse(io.read_text(works_file.path()), built) catch works.WorkErrors(e) {
     fail BadFile { name: works_file.text(), messages: e.messages }
   }
 
-  report.render(built, found, progress.assess(found, recorded, options.quiet_days))
+  assessed = progress.assess(found, recorded, options.quiet_days)
+  report.render(built, found, assessed, history.merged_rows)
 }
 
 fn main() -> u8 {

@@ -11,8 +11,13 @@ import ./repeats { Repeat }
 import ./statuses { Status }
 import ./tickets { Ticket, money, total_cost }
 
-pub fn render(built: Estate, found: Findings, assessed: Progress? = none) -> Text {
-  var sections: List<Text> = [summary(built, found)]
+pub fn render(
+  built: Estate,
+  found: Findings,
+  assessed: Progress? = none,
+  merged_rows: Size = 0,
+) -> Text {
+  var sections: List<Text> = [summary(built, found, merged_rows)]
   if assessed is some(each) {
     sections += [action_section(built, each), works_section(built, each)]
   }
@@ -26,8 +31,12 @@ pub fn render(built: Estate, found: Findings, assessed: Progress? = none) -> Tex
   sections.join("\n")
 }
 
-fn summary(built: Estate, found: Findings) -> Text {
+fn summary(built: Estate, found: Findings, merged_rows: Size) -> Text {
   var text = heading("{built.name}: leak hot spots")
+  if merged_rows > 0 {
+    text += "Merged into a ticket with the same id: {merged_rows.with_noun("row", "rows")}.\n"
+  }
+
   if found.outside_period > 0 {
     text += "Outside the chosen dates: {found.outside_period.with_noun("ticket", "tickets")}.\n"
   }
