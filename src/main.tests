@@ -2,6 +2,7 @@
 import random
 import server/scenarios { CommandResult, run_command, start_command, write_file }
 import ./fixtures { header, layout_text, ticket_file, works_header }
+import ./sketches { Sketch, plain_floors }
 
 const year: List<Text> = [
   "a 0 East 3 B ceiling 2 1000.50",
@@ -1068,6 +1069,38 @@ test "works with the same id aren't merged" with scenarios {
     expect run_command("layout tickets --works works")
       == CommandResult { exit_code: 1, stderr: "leakspots: works: line 3: W1 is also on line 2\n" }
   })
+}
+
+// Expects the report on `pasted` to be that on `sketch`, with one more line under the title.
+fn expect_merged_into(sketch: Sketch, pasted: Sketch) {
+  with_tickets([], () => {
+    write_file("layout", sketch.layout_file(plain_floors))
+    write_file("tickets", sketch.ticket_file(plain_floors))
+    var expected = printed().lines().map(line => "{line}")
+    extra = pasted.calls.size - sketch.calls.size
+    if extra > 0 {
+      expected.insert(2, "Merged into a ticket with the same id: {extra.with_noun("row", "rows")}.")
+    }
+
+    write_file("tickets", pasted.ticket_file(plain_floors))
+    expect printed() == "{expected.join("\n")}\n"
+  })
+}
+
+test "spreading tickets over several rows, in any order, only adds a line" (seed: u32)
+    with scenarios {
+  var rng = random.new(seed)
+  sketch = sketches.draw(edit rng)
+  expect_merged_into(sketch, sketch.draw_exports(edit rng))
+}
+
+test "pasting some or all of the rows in again only changes that line" (seed: u32, is_all: Bool)
+    with scenarios {
+  var rng = random.new(seed)
+  sketch = sketches.draw(edit rng)
+  var pasted = sketch.draw_exports(edit rng)
+  pasted.calls += pasted.calls.filter(_ => is_all or rng.below(2) == 0)
+  expect_merged_into(sketch, pasted)
 }
 
 const example_layout: [u8] = embed "../example/layout.json"

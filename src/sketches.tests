@@ -158,6 +158,25 @@ fn Call.row(self, floors: [Text]) -> Text {
   "{@id},{day(@day)},{place},p{@problem},{repaired},{cost}\n"
 }
 
+// Gives each call one to four rows, in any order. Its repair and its cost are each on at least one.
+pub fn Sketch.draw_exports(self, edit rng: Rng) -> Sketch {
+  var calls = List<Call>()
+  for call in @calls {
+    count = 1 + rng.below(4)
+    with_repair = draw_numbers(edit rng, count, rng.below(count))
+    with_cost = draw_numbers(edit rng, count, rng.below(count))
+    for month in 0..count {
+      var row = copy call
+      if not with_repair.has(month) { row.repaired = none }
+      if not with_cost.has(month) { row.dollars = none }
+      calls.push(row)
+    }
+  }
+
+  rng.shuffle(edit calls)
+  Sketch { ..self, calls }
+}
+
 // A work on one of a sketch's `runs`.
 pub data Job {
   id: Text,
