@@ -72,6 +72,9 @@ data FirstRow { line: Int, row: Row }
 // the order of the rows. Their total cost is known to fit in an Hkd.
 pub fn parse(text: Str, built: Estate) -> TicketFile {
   claim if succeeds { are_in_order(result.tickets) }
+  claim if succeeds {
+    result.tickets.all_distinct(ticket => unicode.name_key(ticket.id))
+  }
 
   var merged = Ledger(), first_rows = Map<Text, FirstRow>(), messages = List<Text>()
   each_row(text, built, (header, line, cells) => {
