@@ -52,6 +52,28 @@ Three mistakes in this file aren't caught:
 - An unquoted 1,200.50 reads as HK$1 in a row that lacks its last, ignored cell.
 - A mistyped year, such as 2062 for 2026, is taken as written.
 
+## A ticket in more than one month's export
+Paste each month's rows under the last, without their header. Rows with the same id are one ticket,
+whatever the id's case and surrounding spaces. So these are one ticket that cost HK$2,400:
+
+    R1,2026-03-28,Tower 1,3,A,kitchen ceiling,,
+    R1,2026-03-28,Tower 1,3,A,kitchen ceiling,2026-04-03,2400
+
+- Its `repaired` and its `cost` each come from whichever rows give one. A blank cell wipes out nothing.
+- Its rows have to agree on `reported`, `tower`, `floor`, `flat` and `problem`. A row that differs there
+  from the id's first row is listed with both lines, and the file is refused.
+- **Two different repair dates, or two different costs, are refused too,** because the order of the rows
+  must never change the report. Both lines are listed, so clear the cell that's wrong. 500 and 500.00
+  are the same cost, and 0 is a cost and not a blank.
+- Every row is still checked on its own. Rows with different ids are never merged, however alike they are.
+
+If any rows were merged, a line under the report's title says how many:
+
+    Merged into a ticket with the same id: 3 rows.
+
+That's the number of ticket rows less the number of tickets, over the whole file, whatever `--from` and
+`--to` say. Every other figure counts tickets, not rows.
+
 ## How hot spots are found
 1. Two complaints are linked if they're close in time and in floors, and one stack or wall serves
    both flats and may cause both problems. On a wall, they also have to be at the same or the next
@@ -88,7 +110,7 @@ Record the works on shared stacks and walls in a third file, like [example/works
 
 `name` is a stack or wall. `from` and `to` are the lowest and highest floors that the work should
 cure, and a blank means that end of the stack or wall. Leave `finished` and `cost` blank until they're
-known. The file is read as the tickets' is, but no cell may have a line break.
+known. The file is read as the tickets' is, but no cell may have a line break, and no id may be repeated.
 
     tmp/leakspots example/layout.json example/tickets.csv --works example/works.csv
 
@@ -168,6 +190,12 @@ These are claims on `assess` in src/progress.stet, about the works:
 - Each hot spot's stack or wall has a row in the action list, which either has its status and its
   number, or a more urgent status. No row is below a less urgent one.
 
+These are claims on `parse` in src/tickets.stet and on src/ledger.stet, about merging rows:
+- No two tickets have the same id, as ids are matched.
+- Each good row either starts a ticket or is counted as merged, and it changes no other id's ticket.
+- A ticket's repair date and cost are each the last one given in its rows, so a cost is never added to
+  itself. No row wipes out or replaces one that an earlier row gave.
+
 It's also proved that a tower is built with each floor at its place in the layout's list, whatever its
 name, and that a row's flat is looked up in that tower's floors. Carrying those through to the hot
 spots is only tested, by renaming the floors of drawn estates.
@@ -175,6 +203,8 @@ spots is only tested, by renaming the floors of drawn estates.
 These are only tested:
 - Reading the three files: that no row is dropped, how names are matched, how dates and costs are read,
   and which flats and floors a stack, wall or work gets. The proofs above start from what was read.
+- Which rows of one id are refused for disagreeing, how a merged id is spelled, and that pasting rows in
+  again changes nothing in the report but the count of merged rows.
 - Which group gets a shared ticket, and that how often a flat calls never breaks a tie for it.
 - That one group isn't split into several hot spots without need, and which other stacks and walls
   are named with a hot spot.
@@ -196,7 +226,8 @@ src/findings.tests draws estates of up to three towers. It compares their ranked
 rows, rates and repeats with a slow, independent model, src/model.tests. src/progress.tests draws
 works on them too, and compares the printed statuses and both sections with src/works_model.tests.
 test/size.sh runs 32,000 flats, 200,000 tickets and 10,000 works through the built program, which takes
-about three seconds.
+about three seconds. src/ledger.tests compares the merging of drawn rows with a slow model, and
+test/pasted.sh merges 600,000 rows.
 
 It isn't proved that every valid input gets a report. Arithmetic and indexes are checked as the
 program runs, and it would stop with 101 rather than print a number that had overflowed.
