@@ -196,6 +196,9 @@ These are claims on `parse` in src/tickets.stet and on src/ledger.stet, about me
 - A ticket's repair date and cost are each the last one given in its rows, so a cost is never added to
   itself. No row wipes out or replaces one that an earlier row gave.
 
+The last two are proved of the step that merges one row. That each of the file's rows goes through that
+step once is only tested.
+
 It's also proved that a tower is built with each floor at its place in the layout's list, whatever its
 name, and that a row's flat is looked up in that tower's floors. Carrying those through to the hot
 spots is only tested, by renaming the floors of drawn estates.
