@@ -155,34 +155,36 @@ mistyped future year makes hot spots look quiet, unless `--to` is given.** The a
 day it counted to. In the same way, a future year under `finished` can make them look repaired.
 
 ## What's proved and what's tested
-These are proved for every input that gets a report. They're about the findings, before those are put
-into words, and most are claims on `analyze` in src/findings.stet.
+The proofs hold for every input that gets a report. They start from what was read from the files, and
+end before the report is put into words. So they don't rule out a row that's lost or misread, and
+[REVIEWS.md](REVIEWS.md) has cases of both.
+
+Proved about hot spots, totals and repeats, mostly on `analyze` in src/findings.stet:
 - Every hot spot has tickets from at least two different flats, and its number of flats counts each
   of them once.
-- A hot spot's tickets were all read, and are in the chosen period. Each is on the hot spot's stack
-  or wall, with a problem that it may cause. Any two are joined by a chain of links (step 1 above)
-  through that hot spot's own tickets.
+- A hot spot has only tickets from the chosen period. Each is on the hot spot's stack or wall, with a
+  problem that it may cause. Any two are joined by a [chain of links](#how-hot-spots-are-found) through
+  that hot spot's own tickets.
 - Two linked complaints in the period, from different flats, are never both left outside the hot
   spots. One of them may be, if the other went to a hot spot on another stack or wall.
-- A complaint in the period that a hot spot's own stack or wall links to it is in that hot spot, or
-  in another.
-- No ticket is in two hot spots. Each ticket that was read is either counted as outside the period,
-  or is in exactly one of the summary's three rows, once.
-- The costs of the hot spots and of the other two rows add up to the total, to the cent. Together,
-  the hot spots never cost more than was billed.
+- If a hot spot's stack or wall links a complaint in the period to one of its tickets, that complaint
+  is in that hot spot, or in another.
+- No ticket is in two hot spots. Each is counted once, either as outside the period or in one of the
+  summary's three rows.
+- The costs of those three rows add up to the total, to the cent. Together, the hot spots never cost
+  more than was billed.
 - A hot spot with more flats always ranks above one with fewer.
-- In a stack's or wall's own rate, the flats with complaints are those that have one in the period
-  that it may have caused, each counted once.
-- Each repeat is a complaint in the period, made from one to `--repeat-days` days after the repair
+- A stack's or wall's rate counts a flat once if it has a complaint in the period that the stack or
+  wall may have caused, and counts no other flat as complaining.
+- Each repeat starts with a call in the period, made from one to `--repeat-days` days after the repair
   that it names, which was for the same problem in the same flat.
 - A repeat covers exactly the period's calls from its flat about its problem, from the day of its
   first call up to and including the day of the next repair.
 - No ticket is in two repeats, or in one twice. Together, the calls that they cover never cost more
   than the summary's total.
-- The hot spot's number that's kept for a ticket, for the repeats and the diagrams, is that of the hot
-  spot that has it.
+- Looking up a ticket's hot spot, as the repeats and the diagrams do, gives the one that has it.
 
-These are claims on `assess` in src/progress.stet, about the works:
+Proved about works, on `assess` in src/progress.stet:
 - A hot spot is called repaired exactly when each of its tickets has a work on that stack or wall, on
   its floor, finished on or after the day of the call, and not after `--to`.
 - A listed work names exactly the hot spots that came back after it, which takes two different flats.
@@ -190,22 +192,23 @@ These are claims on `assess` in src/progress.stet, about the works:
 - Each hot spot's stack or wall has a row in the action list, which either has its status and its
   number, or a more urgent status. No row is below a less urgent one.
 
-These are claims on `parse` in src/tickets.stet and on src/ledger.stet, about merging rows:
-- No two tickets have the same id, as ids are matched.
-- Each good row either starts a ticket or is counted as merged, and it changes no other id's ticket.
-- A ticket's repair date and cost are each the last one given in its rows, so a cost is never added to
-  itself. No row wipes out or replaces one that an earlier row gave.
+Proved about merging rows, on `parse` in src/tickets.stet and in src/ledger.stet:
+- No two tickets have the same id, whatever its case and surrounding spaces. Ids that only look alike,
+  as when one has an invisible character, are different ids.
+- Merging a row either starts a ticket or counts as one merged row, unless the row is refused. It changes
+  no other ticket.
+- A row that's merged into a ticket fills in its blank repair date or cost. It never wipes out, replaces
+  or adds to one that an earlier row gave.
 
-The last two are proved of the step that merges one row. That each of the file's rows goes through that
-step once is only tested.
-
-It's also proved that a tower is built with each floor at its place in the layout's list, whatever its
-name, and that a row's flat is looked up in that tower's floors. Carrying those through to the hot
-spots is only tested, by renaming the floors of drawn estates.
+Proved about floors, in src/layout.stet and src/tickets.stet:
+- A floor's height is its place in the layout's list, whatever its name, and a row's floor is looked up
+  in its own tower. That the hot spots then get those heights is only tested, by renaming floors.
 
 These are only tested:
 - Reading the three files: that no row is dropped, how names are matched, how dates and costs are read,
-  and which flats and floors a stack, wall or work gets. The proofs above start from what was read.
+  and which flats and floors a stack, wall or work gets.
+- That each of the file's rows is merged once, and that the merged tickets and the count of merged rows
+  reach the report unchanged.
 - Which rows of one id are refused for disagreeing, how a merged id is spelled, and that pasting rows in
   again changes nothing in the report but the count of merged rows.
 - Which group gets a shared ticket, and that how often a flat calls never breaks a tie for it.
@@ -221,7 +224,7 @@ These are only tested:
   urgent than which.
 - That a row of the action list is no more urgent than its hot spots, its figures, and the order of
   equally urgent rows.
-- Which works are listed, their order and their total.
+- Which works are listed, with which floors and dates, their order and their total.
 - That works change nothing else in the report. The findings are made before the works are read.
 - The options, the exit codes, and all printing, including the repeats' HK$ and the diagrams.
 
