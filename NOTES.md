@@ -30,6 +30,7 @@ again would bring its old cost back. The refusal is in `Ledger.add`.
 14. A ticket and its cost are each counted once, however many rows it has.
 15. Pasting the same rows in a second time changes nothing in the report but the count of merged rows.
 16. Only rows with the same id are merged. If no id is repeated, the report says nothing of merging.
+17. Invisible marks in ids and names change nothing in the report.
 
 ## Other rules that a user would notice
 The owner has decided these:
@@ -58,6 +59,9 @@ The rest are details:
   listed for that mistake alone.
 - If a ticket's rows spell its id differently, the report has the spelling that sorts first, such as
   R1 before r1, whichever row it's on.
+- Invisible marks are dropped from headings too, and a row with nothing else in its cells is blank.
+  An appended file's byte-order mark may come before a quoted cell. A date or a cost that has a mark
+  in it is refused.
 - In the tickets' file, a quoted cell may have several lines. But its row, or the header, is bad if
   the cell holds what looks like a ticket's row. That takes eight cells or more, which are between
   two `"` ditto marks, or have a date or one of the layout's flats where a ticket has it.

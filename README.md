@@ -30,6 +30,11 @@ the report couldn't be written.
 ## The layout and the tickets
 Both are UTF-8, so names may be Chinese. Case and surrounding spaces don't count in a name.
 
+In these files and the works', **invisible marks are dropped** from ids and names, problems included, so
+they're neither compared nor printed. They are Unicode's default ignorable characters, such as a
+byte-order mark or a zero-width space. A name with nothing else is blank. Other look-alikes, such as O
+and 0, stay different.
+
 **The layout** is JSON. Start from [example/layout.json](example/layout.json).
 
 | Field | Meaning |
@@ -54,7 +59,8 @@ Three mistakes in this file aren't caught:
 
 ## A ticket in more than one month's export
 Paste each month's rows under the last, without their header. Rows with the same id are one ticket,
-whatever the id's case and surrounding spaces. So these are one ticket that cost HK$2,400:
+whatever the id's case, surrounding spaces and invisible marks. So these are one ticket that cost
+HK$2,400:
 
     R1,2026-03-28,Tower 1,3,A,kitchen ceiling,,
     R1,2026-03-28,Tower 1,3,A,kitchen ceiling,2026-04-03,2400
@@ -193,8 +199,8 @@ Proved about works, on `assess` in src/progress.stet:
   number, or a more urgent status. No row is below a less urgent one.
 
 Proved about merging rows, on `parse` in src/tickets.stet and in src/ledger.stet:
-- No two tickets have the same id, whatever its case and surrounding spaces. Ids that only look alike,
-  as when one has an invisible character, are different ids.
+- No two tickets have the same id, as the program compares ids. That it then ignores case, surrounding
+  spaces and invisible marks is only tested.
 - Merging a row either starts a ticket or counts as one merged row, unless the row is refused. It changes
   no other ticket.
 - A row that's merged into a ticket fills in its blank repair date or cost. It never wipes out, replaces
@@ -207,6 +213,7 @@ Proved about floors, in src/layout.stet and src/tickets.stet:
 These are only tested:
 - Reading the three files: that no row is dropped, how names are matched, how dates and costs are read,
   and which flats and floors a stack, wall or work gets.
+- That invisible marks in ids and names change nothing in the report.
 - That each of the file's rows is merged once, and that the merged tickets and the count of merged rows
   reach the report unchanged.
 - Which rows of one id are refused for disagreeing, how a merged id is spelled, and that pasting rows in

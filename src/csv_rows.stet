@@ -1,8 +1,7 @@
 // How the office's CSV files are read: their columns, and the names and dates in their cells.
 import csv
 import time { Date }
-import unicode
-import ./estate { Estate, Tower }
+import ./estate { Estate, Tower, clean_name, name_key, without_marks }
 
 pub data BadRow { reason: Text }
 
@@ -12,12 +11,12 @@ pub MissingColumns is Shown {
   fn text(self) -> Text { "the header has no column for: {@names.join(", ")}" }
 }
 
-// Each heading is kept as its `unicode.name_key`.
+// Each heading is kept as its `name_key`.
 pub type Header { pub readonly names: List<Text> }
 
 // Each of the `needed` columns has to be there once. Any others are ignored.
 pub fn read_header(cells: [Text], line: Size, needed: [Text]) -> Header {
-  names = cells.map(name => unicode.name_key(name))
+  names = cells.map(name => name_key(name))
   missing = needed.filter(column => not names.has(column))
   if not missing.is_empty() { fail MissingColumns { names: missing } }
   if needed.any(column => names.count(name => name == column) > 1) {
@@ -32,15 +31,25 @@ pub fn Header.cell(self, cells: [Text], column: Str) -> Text {
   cells[at].trim()
 }
 
+// The cell of an id or a name. It's empty if it has nothing but spaces and invisible marks.
+pub fn Header.name_cell(self, cells: [Text], column: Str) -> Text {
+  cell = @cell(cells, column)
+  if cell.is_ascii() { return cell }  // Most are, and this saves two copies.
+  without_marks(cell).trim()
+}
+
+// An appended file's byte-order mark is outside its first cell's quotes, where CSV allows nothing.
+pub fn without_marks_before_quotes(text: Str) -> Text { text.replace("\n\u{feff}\"", "\n\"") }
+
 // A spreadsheet saves a blank row as a line of commas.
-pub fn is_blank_row(cells: [Text]) -> Bool { cells.all(cell => cell.is_blank()) }
+pub fn is_blank_row(cells: [Text]) -> Bool { cells.all(cell => without_marks(cell).is_blank()) }
 
 pub fn read_name(column: Str, cell: Str) -> Text {
   if not estate.is_name(cell) {
     fail BadRow { reason: "{column} can't be blank or have control characters" }
   }
 
-  unicode.trim(cell)
+  clean_name(cell)
 }
 
 pub fn read_date(column: Str, cell: Str) -> Date {

@@ -1,7 +1,6 @@
 // Reads the layout file, and checks that everything in it refers to something that exists.
 import json { Json }
-import unicode
-import ./estate { Estate, Form, Name, Names, Source, Tower }
+import ./estate { Estate, Form, Name, Names, Source, Tower, clean_name, name_key, without_marks }
 
 pub data LayoutError { message: Text }
 
@@ -29,7 +28,7 @@ pub fn parse(text: Str) -> Estate {
   entry = json.decode_strict<EstateEntry>(text) catch e { fail LayoutError { message: "{e}" } }
   kinds = Kinds {
     names: unique_names("kind", entry.kinds.map(kind => kind.name)),
-    problems: entry.kinds.map(kind => kind.problems.map(problem => unicode.name_key(problem))),
+    problems: entry.kinds.map(kind => kind.problems.map(problem => name_key(problem))),
   }
 
   tower_names = unique_names("tower", entry.towers.map(tower => tower.name))
@@ -42,7 +41,7 @@ pub fn parse(text: Str) -> Estate {
     })
   }
 
-  Estate { name: unicode.trim(entry.estate), tower_names, towers, sources }
+  Estate { name: clean_name(entry.estate), tower_names, towers, sources }
 }
 
 fn build_tower(entry: TowerEntry) -> Tower {
@@ -61,7 +60,7 @@ fn build_tower(entry: TowerEntry) -> Tower {
     }
   })
 
-  Tower { name: unicode.trim(entry.name), floors, columns, columns_by_level }
+  Tower { name: clean_name(entry.name), floors, columns, columns_by_level }
 }
 
 fn build_sources(entry: TowerEntry, tower: Tower, index: Size, kinds: Kinds) -> List<Source> {
@@ -80,7 +79,7 @@ fn build_source(entry: SourceEntry, form: Form, tower: Tower, index: Size, kinds
   kind = find("kind", kinds.names, entry.kind)
   floors = tower.floors
   source = Source {
-    name: unicode.trim(entry.name),
+    name: clean_name(entry.name),
     form,
     kind: kinds.names.list[kind],
     problems: kinds.problems[kind],
@@ -104,7 +103,7 @@ fn find_columns(columns: Names, flats: [Text]) -> List<Size> {
 }
 
 fn find(what: Str, names: Names, name: Str) -> Size {
-  names.find(name) else fail LayoutError { message: "there is no {what} \"{name}\"" }
+  names.find(name) else fail LayoutError { message: "there is no {what} \"{without_marks(name)}\"" }
 }
 
 fn unique_names(what: Str, list: [Text]) -> Names {
@@ -117,7 +116,7 @@ fn unique_names(what: Str, list: [Text]) -> Names {
     invariant names.list.size == at
 
     if not names.add(name) {
-      fail LayoutError { message: "{what} \"{name}\" is listed twice" }
+      fail LayoutError { message: "{what} \"{without_marks(name)}\" is listed twice" }
     }
   }
 
@@ -126,5 +125,7 @@ fn unique_names(what: Str, list: [Text]) -> Names {
 
 // Says where in the file a failure of `step` was.
 fn within(place: Str, step: fn() fails LayoutError) {
-  step() catch e { fail LayoutError { message: "{place}: {e.message}" } }
+  step() catch e {
+    fail LayoutError { message: "{without_marks(place)}: {e.message}" }
+  }
 }

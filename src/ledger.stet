@@ -1,17 +1,17 @@
 // Merges the rows that have the same id into one ticket.
-import unicode
 import ./csv_rows { BadRow }
+import ./estate { name_key }
 import ./tickets { Hkd, Ticket }
 
 // The lines are those of the rows that first gave the ticket's repair date and its cost.
 data Entry { ticket: Ticket, repaired_line: Int, cost_line: Int }
 
 pub type Ledger {
-  entries: Map<Text, Entry> = Map(),  // by the `unicode.name_key` of the id
+  entries: Map<Text, Entry> = Map(),  // by the `name_key` of the id
   total: Hkd = 0,                     // kept so that it's known to fit in an Hkd
   pub readonly merged_rows: Size = 0,
 }
-  claim every key, entry in @entries { key == unicode.name_key(entry.ticket.id) }
+  claim every key, entry in @entries { key == name_key(entry.ticket.id) }
 
 pub fn Ledger.new() -> Ledger { Ledger {} }
 
@@ -20,8 +20,8 @@ spec fn Ledger.find(self, key: Text) -> Ticket? { @entries.get(key)?.ticket }
 pub fn Ledger.tickets(self) -> List<Ticket> {
   // Each id's ticket is listed, and only once.
   claim result.size == @entries.size
-  claim result.all_distinct(ticket => unicode.name_key(ticket.id))
-  claim every ticket in result { @find(unicode.name_key(ticket.id)) == ticket }
+  claim result.all_distinct(ticket => name_key(ticket.id))
+  claim every ticket in result { @find(name_key(ticket.id)) == ticket }
 
   @entries.map((_, entry) => entry.ticket)
 }
@@ -35,7 +35,7 @@ spec fn includes(whole: Ticket, piece: Ticket) -> Bool {
 // `row` is the ticket as that one line gives it. The caller has checked that it has the same day,
 // flat and problem as any earlier row of its id.
 pub fn Ledger.add(edit self, take row: Ticket, line: Int) {
-  spec own = unicode.name_key((old row).id)
+  spec own = name_key((old row).id)
   spec earlier = (old self).find(own)
 
   // A row either starts a ticket or is counted as merged, and it changes no other id's ticket.
@@ -63,7 +63,7 @@ pub fn Ledger.add(edit self, take row: Ticket, line: Int) {
   // A row that gives nothing new, as when it's pasted again, is never refused here.
   claim if earlier is some(was) and includes(was, old row) { succeeds }
 
-  key = unicode.name_key(row.id)
+  key = name_key(row.id)
   edit entry = @entries.get(key) else {
     @total = plus_cost(@total, row)
     @entries[key] = Entry { ticket: row, repaired_line: line, cost_line: line }

@@ -1,9 +1,8 @@
 // Repair tickets, and the CSV file that they come in.
 import csv
 import time { Date }
-import unicode
 import ./csv_rows { BadRow, Header, MissingColumns, read_date, read_name }
-import ./estate { Estate, Flat }
+import ./estate { Estate, Flat, name_key }
 import ./ledger { Ledger }
 import ./stray_quotes
 
@@ -14,7 +13,7 @@ pub data Ticket {
   id: Text,
   reported: Date,
   flat: Flat,
-  problem: Text,  // as its `unicode.name_key`
+  problem: Text,  // as its `name_key`
   repaired: Date?,
   cost: Cost?,  // none until there's a bill
 }
@@ -72,12 +71,10 @@ data FirstRow { line: Int, row: Row }
 // the order of the rows. Their total cost is known to fit in an Hkd.
 pub fn parse(text: Str, built: Estate) -> TicketFile {
   claim if succeeds { are_in_order(result.tickets) }
-  claim if succeeds {
-    result.tickets.all_distinct(ticket => unicode.name_key(ticket.id))
-  }
+  claim if succeeds { result.tickets.all_distinct(ticket => name_key(ticket.id)) }
 
   var merged = Ledger(), first_rows = Map<Text, FirstRow>(), messages = List<Text>()
-  each_row(text, built, (header, line, cells) => {
+  each_row(csv_rows.without_marks_before_quotes(text), built, (header, line, cells) => {
     row = read_row(header, cells)
     {
       if stray_quotes.hide_a_ticket(cells, header.names, built) {
@@ -85,7 +82,7 @@ pub fn parse(text: Str, built: Estate) -> TicketFile {
       }
 
       // Even a bad first row is kept, so that the rows that differ from it are listed too.
-      key = unicode.name_key(unicode.trim(row.id))
+      key = name_key(row.id)
       first = first_rows.get_or_insert(key, FirstRow { line, row })
       ticket = row.ticket(built)
       differing = row.differences_from(first.row)
@@ -117,7 +114,7 @@ fn Row.differences_from(self, first: Row) -> List<Text> {
 }
 
 // Most are spelled alike, and then it's quicker not to make their keys.
-fn is_same_name(a: Str, b: Str) -> Bool { a == b or unicode.name_key(a) == unicode.name_key(b) }
+fn is_same_name(a: Str, b: Str) -> Bool { a == b or name_key(a) == name_key(b) }
 
 pub fn disagreement(id: Str, earlier_line: Int, columns: [Text]) -> BadRow {
   names = columns.map(column => "\"{column}\"").join(" and ")
@@ -143,12 +140,12 @@ fn each_row(text: Str, built: Estate, handle: fn(Header, Int, [Text])) {
 
 fn read_row(header: Header, cells: [Text]) -> Row {
   Row {
-    id: header.cell(cells, "id"),
+    id: header.name_cell(cells, "id"),
     reported: header.cell(cells, "reported"),
-    tower: header.cell(cells, "tower"),
-    floor: header.cell(cells, "floor"),
-    flat: header.cell(cells, "flat"),
-    problem: header.cell(cells, "problem"),
+    tower: header.name_cell(cells, "tower"),
+    floor: header.name_cell(cells, "floor"),
+    flat: header.name_cell(cells, "flat"),
+    problem: header.name_cell(cells, "problem"),
     repaired: header.cell(cells, "repaired"),
     cost: header.cell(cells, "cost"),
   }
@@ -165,7 +162,7 @@ fn Row.ticket(self, built: Estate) -> Ticket {
     id: read_name("id", @id),
     reported: read_date("reported", @reported),
     flat: @find_flat(built),
-    problem: unicode.name_key(read_name("problem", @problem)),
+    problem: name_key(read_name("problem", @problem)),
     repaired: if @repaired.is_empty() { none } else { read_date("repaired", @repaired) },
     cost: if @cost.is_empty() { none } else { read_cost(@cost) },
   }

@@ -1,9 +1,8 @@
 // Works on the shared stacks and walls, and the CSV file that they come in.
 import csv
 import time { Date }
-import unicode
 import ./csv_rows { BadRow, Header, MissingColumns, read_date, read_name }
-import ./estate { Estate, Source, Tower }
+import ./estate { Estate, Source, Tower, name_key }
 import ./tickets { Cost, Hkd, read_cost }
 
 pub data Work {
@@ -27,7 +26,7 @@ const columns: List<Text> = ["id", "ordered", "tower", "name", "from", "to", "fi
 
 // Returns the works in order of date and then id. Their total cost is known to fit in an Hkd.
 pub fn parse(text: Str, built: Estate) -> List<Work> {
-  rows = split_rows(text)
+  rows = split_rows(csv_rows.without_marks_before_quotes(text))
   header = read_header(rows) catch e { fail WorkErrors { messages: ["{e}"] } }
 
   var works = List<Work>(), messages = List<Text>()
@@ -40,8 +39,8 @@ pub fn parse(text: Str, built: Estate) -> List<Work> {
       }
 
       if csv_rows.is_blank_row(row.cells) { continue }
-      id = read_name("id", header.cell(row.cells, "id"))
-      first_line = lines_by_id.get_or_insert(unicode.name_key(id), row.line)
+      id = read_name("id", header.name_cell(row.cells, "id"))
+      first_line = lines_by_id.get_or_insert(name_key(id), row.line)
       work = read_work(id, header, row.cells, built)
       if first_line != row.line { fail BadRow { reason: "{id} is also on line {first_line}" } }
 
@@ -95,11 +94,11 @@ fn read_header(rows: [Row]) -> Header {
 
 fn read_work(id: Str, header: Header, cells: [Text], built: Estate) -> Work {
   ordered = read_date("ordered", header.cell(cells, "ordered"))
-  index = find_source(built, header.cell(cells, "tower"), header.cell(cells, "name"))
+  index = find_source(built, header.name_cell(cells, "tower"), header.name_cell(cells, "name"))
   source = built.sources[index]
   tower = built.towers[source.tower]
-  lowest = read_level(tower, source, header.cell(cells, "from")) else source.lowest
-  highest = read_level(tower, source, header.cell(cells, "to")) else source.highest
+  lowest = read_level(tower, source, header.name_cell(cells, "from")) else source.lowest
+  highest = read_level(tower, source, header.name_cell(cells, "to")) else source.highest
   if lowest > highest { fail BadRow { reason: `"from" is above "to"` } }
 
   (finished_cell, cost_cell) = (header.cell(cells, "finished"), header.cell(cells, "cost"))
@@ -119,8 +118,8 @@ fn read_work(id: Str, header: Header, cells: [Text], built: Estate) -> Work {
 
 fn find_source(built: Estate, tower_name: Str, name: Str) -> Size {
   tower = csv_rows.find_tower(built, tower_name)
-  key = unicode.name_key(name)
-  built.sources.find_where(source => source.tower == tower and unicode.name_key(source.name) == key)
+  key = name_key(name)
+  built.sources.find_where(source => source.tower == tower and name_key(source.name) == key)
     else fail BadRow { reason: "{built.towers[tower].name} has no stack or wall \"{name}\"" }
 }
 
