@@ -1145,6 +1145,63 @@ test "an invisible mark doesn't let a work be charged twice" with scenarios {
   })
 }
 
+test "a work on a wall names, with ?, a stack's hot spot that fits the wall too" with scenarios {
+  with_rows(two_damp_walls, () => {
+    write_file("works", works_header + "W1,2026-04-01,T1,North,,,2026-05-01,50000")
+    expected = """
+      Work  Tower  Name   Floors      Ordered     Finished          HK$  Came back
+      W1    T1     North  1/F to 6/F  2026-04-01  2026-05-01  50,000.00  #1?
+
+      A ? marks a hot spot on another stack or wall, whose tickets fit the work's just as well.
+
+      These works cost HK$50,000.00, which isn't in the totals above.
+      """
+    text = printed("--works works")
+    expect text.contains(expected)
+    expect statuses_in(text) == "open"
+  })
+}
+
+test "hot spots are listed by number, and ? needs the same floors, days and flats" with scenarios {
+  later: List<Text> = [
+    "R3,2026-08-01,T1,5,B,window seepage,,",
+    "R4,2026-08-02,T1,6,B,window seepage,,",
+    "R5,2026-10-01,T1,3,A,damp wall,,",
+    "R6,2026-10-02,T1,5,A,kitchen ceiling,,",
+  ]
+  work_rows: List<Text> = [
+    "W1,2026-04-01,T1,North,,,2026-05-01,50000",
+    "W2,2026-04-02,T1,North,2,3,2026-05-01,8000",
+    "W3,2026-04-03,T1,North,1,2,2026-06-01,7000",
+    "W4,2026-04-04,T1,K1,1,2,2026-05-01,6000",
+    "W5,2026-04-05,T1,North,1,2,,",
+  ]
+  with_rows(two_damp_walls + later, () => {
+    write_file("works", works_header + work_rows.join("\n"))
+    expected = """
+      Tower  Name   Kind           Hot spots   HK$  Status     Flats waiting  Last call   See
+      T1     North  outside wall           1  0.00  came back              2  2026-08-02  #2
+      T1     K1     kitchen drain          2  0.00  open                   2  2026-10-02  #3
+
+      Shared works
+      ============
+      Works on the stacks and walls themselves, and the hot spots that came back after them.
+
+      Work  Tower  Name   Floors      Ordered     Finished           HK$  Came back
+      W1    T1     North  1/F to 6/F  2026-04-01  2026-05-01   50,000.00  #1?,#2
+      W2    T1     North  2/F to 3/F  2026-04-02  2026-05-01    8,000.00  -
+      W3    T1     North  1/F to 2/F  2026-04-03  2026-06-01    7,000.00  -
+      W4    T1     K1     1/F to 2/F  2026-04-04  2026-05-01    6,000.00  #1
+      W5    T1     North  1/F to 2/F  2026-04-05  not yet     not billed  -
+
+      A ? marks a hot spot on another stack or wall, whose tickets fit the work's just as well.
+      """
+    text = printed("--works works")
+    expect text.contains(expected)
+    expect statuses_in(text) == "quiet, came back, open"
+  })
+}
+
 const example_layout: [u8] = embed "../example/layout.json"
 const example_tickets: [u8] = embed "../example/tickets.csv"
 const example_report: [u8] = embed "../example/report.txt"
