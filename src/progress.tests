@@ -59,8 +59,9 @@ fn Case.job_row(self, job: Job) -> Text {
   top = if job.top > job.bottom { " to {@floors[job.top]}/F" } else { "" }
   finished = job.finished.map(number => "{day(number)}") else "not yet"
   cost = job.dollars.map(dollars => "{dollars.with_commas()}.00") else "not billed"
+  named = @plain.named_after(job)
   "{job.id} T{sketch.runs[job.run].tower} {sketch.run_name(job.run)} {@floors[job.bottom]}/F{top} "
-    + "{day(job.ordered)} {finished} {cost} {numbered(@plain.ranks_back_after(job))}"
+    + "{day(job.ordered)} {finished} {cost} {if named.is_empty() { "-" } else { named.join(",") }}"
 }
 
 test "the printed statuses and action list are those of the model" (seed: u32) {
@@ -75,7 +76,9 @@ test "the printed statuses and action list are those of the model" (seed: u32) {
 test "the printed works, their total and the count of later ones are the model's" (seed: u32) {
   case = case_from(seed)
   (listed, text) = (case.plain.listed_jobs(), case.printed())
-  expect rows_under("Came back", text) == listed.map(job => case.job_row(job))
+  rows = listed.map(job => case.job_row(job))
+  expect rows_under("Came back", text) == rows
+  expect text.contains("\nA ? marks a hot spot") == rows.any(row => row.contains("?"))
 
   total = listed.sum(job => job.dollars else 0)
   expect text.contains("These works cost HK${total.with_commas()}.00,") == (listed.size > 0)
@@ -112,4 +115,15 @@ test "drawn works often give each status, and stacks whose hot spots differ in i
 
   for status in by_urgency { expect seen.count(each => each == status) >= 5 }
   expect mixed >= 5
+}
+
+test "drawn works often name a hot spot with ?" {
+  var doubtful = 0
+  for seed in 0..50 {
+    plain = case_from(u32(seed)).plain
+    named = plain.listed_jobs().flat_map(job => plain.named_after(job))
+    if named.any(name => name.ends_with("?")) { doubtful += 1 }
+  }
+
+  expect doubtful >= 5
 }

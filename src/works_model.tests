@@ -68,8 +68,17 @@ fn WorksModel.ranks_of(self, spots: [Spot]) -> List<Int> {
   spots.filter_map(spot => @spots.find(spot).map(at => at + 1))
 }
 
-pub fn WorksModel.ranks_back_after(self, job: Job) -> List<Int> {
-  @ranks_of(@spots.filter(spot => @came_back(spot, job)))
+// A job names a hot spot that would have come back had it gone to any of the runs that it fits.
+pub fn WorksModel.named_after(self, job: Job) -> List<Text> {
+  var named = List<Text>()
+  for at, spot in @spots {
+    if @came_back(spot, job) { named.push("#{at + 1}") }
+    for run in @estate.other_runs(spot) {
+      if @came_back(Spot { ..spot, run }, job) { named.push("#{at + 1}?") }
+    }
+  }
+
+  named
 }
 
 pub data Task {
