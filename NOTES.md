@@ -25,7 +25,8 @@ again would bring its old cost back. The refusal is in `Ledger.add`.
     shared ticket.
 11. A hot spot is called repaired exactly when each of its tickets has a work on that stack or wall,
     on its floor, finished on or after the day of the call, and not after `--to`.
-12. One flat's calls, however many, never make a hot spot come back after a work.
+12. One flat's calls, however many, never make a hot spot come back after a work, or put it under
+    "Came back", with or without `?`.
 13. Works change no hot spot's tickets or rank, and no rate, repeat, diagram or total of tickets.
 14. A ticket and its cost are each counted once, however many rows it has.
 15. Pasting the same rows in a second time changes nothing in the report but the count of merged rows.

@@ -139,10 +139,14 @@ most flats waiting, then the lowest number under "See".
     W2    Tower 1  S1     G/F to 16/F   2026-04-20  2026-05-18   96,000.00  -
     W3    Tower 1  South  11/F to 16/F  2026-09-15  not yet     not billed  -
 
-Only works on a hot spot's own stack or wall count. A ticket is *waiting* unless a work on its floor
-was finished on or after the day it was reported. A hot spot *came back* after a work if two or more of
-its flats, on that work's floors, have a ticket in it from 1 to `--repeat-days` days after the work was
-finished. Each hot spot's status is under its title, and is the first of these that applies:
+A hot spot *came back* after a work on its stack or wall if two or more of its flats, on that work's
+floors, have a ticket in it from 1 to `--repeat-days` days after the work was finished. A work also names,
+with `?`, each hot spot elsewhere that passes that test and is said to fit the work's stack or wall just
+as well. All are listed by number, as in `#1?,#2`, and a line under the table explains any `?`.
+
+For a status and the action list, only works on the hot spot's own stack or wall count. A ticket is
+*waiting* unless a work on its floor was finished on or after the day it was reported. Each hot spot's
+status is under its title, and is the first of these that applies:
 
 | Status | When |
 |-|-|
@@ -193,8 +197,10 @@ Proved about hot spots, totals and repeats, mostly on `analyze` in src/findings.
 Proved about works, on `assess` in src/progress.stet:
 - A hot spot is called repaired exactly when each of its tickets has a work on that stack or wall, on
   its floor, finished on or after the day of the call, and not after `--to`.
-- A listed work names exactly the hot spots that came back after it, which takes two different flats.
-  A hot spot only has the status `came back` if it did so after some work.
+- A listed work names exactly the hot spots that came back after it, which takes two different flats,
+  with or without `?`. The `?` is on just those from another stack or wall that are said to fit the
+  work's. Finding which ones fit is only tested.
+- A hot spot only has the status `came back` if it did so after some work on its own stack or wall.
 - Each hot spot's stack or wall has a row in the action list, which either has its status and its
   number, or a more urgent status. No row is below a less urgent one.
 
@@ -231,7 +237,8 @@ These are only tested:
   urgent than which.
 - That a row of the action list is no more urgent than its hot spots, its figures, and the order of
   equally urgent rows.
-- Which works are listed, with which floors and dates, their order and their total.
+- Which works are listed, with which floors and dates, their order and their total, and the order of the
+  hot spots under "Came back".
 - That works change nothing else in the report. The findings are made before the works are read.
 - The options, the exit codes, and all printing, including the repeats' HK$ and the diagrams.
 

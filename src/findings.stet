@@ -27,6 +27,7 @@ pub data Findings {
   tickets: List<Ticket>,  // those reported in the period
   outside_period: Int,
   spots: List<HotSpot>,           // ranked
+  other_fits: List<List<Size>>,   // for each of `spots`, the sources that fit it just as well
   ranks_by_id: Map<Text, Size>,   // the rank of each ticket's hot spot, from 1
   separate: List<Ticket>,         // on a stack or wall, but in no hot spot
   unexplained: List<Ticket>,      // no stack or wall of the flat may cause the problem
@@ -115,6 +116,7 @@ pub fn analyze(built: Estate, history: [Ticket], criteria: Criteria) -> Findings
     criteria,
     outside_period: history.size - by_date.size,
     tickets: by_date,
+    other_fits: spots.map(spot => spot.other_sources(built, criteria.reach)),
     spots,
     ranks_by_id,
     separate,

@@ -75,13 +75,13 @@ fn expect_same(list: [Ticket], calls: [Call]) {
 }
 
 test "the ranked hot spots and the summary's rows are those of the model" (seed: u32) {
-  (built, found, plain) = drawn_case(seed)
+  (_, found, plain) = drawn_case(seed)
   spots = plain.ranked_spots()
   expect found.spots.size == spots.size
   for at, spot in found.spots {
     expect_same(spot.tickets, spots[at].calls)
     expect spot.source == spots[at].run and spot.flat_count == spots[at].flat_count()
-    expect spot.other_sources(built, found.criteria.reach) == plain.other_runs(spots[at])
+    expect found.other_fits[at] == plain.other_runs(spots[at])
     expect spot.tickets.all(ticket => found.ranks_by_id.get(ticket.id) == at + 1)
   }
 

@@ -1202,6 +1202,14 @@ test "hot spots are listed by number, and ? needs the same floors, days and flat
   })
 }
 
+test "one flat's calls after a work never earn it a ?, however many they are" with scenarios {
+  again = List.filled_by(each(1, 9), at => "A{at},2026-06-1{at},T1,2,A,damp wall,,")
+  with_rows(two_damp_walls + again, () => {
+    write_file("works", works_header + "W1,2026-04-01,T1,North,,,2026-06-01,500")
+    expect printed("--works works").contains("2026-06-01  500.00  -\n\nThese works cost")
+  })
+}
+
 const example_layout: [u8] = embed "../example/layout.json"
 const example_tickets: [u8] = embed "../example/tickets.csv"
 const example_report: [u8] = embed "../example/report.txt"

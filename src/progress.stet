@@ -7,8 +7,11 @@ import ./hot_spots { HotSpot }
 import ./statuses { Standing, Timing, is_finished_since, two_flats_called_after }
 import ./works { Work }
 
-// `came_back` has the ranks of the hot spots that came back after the work.
-pub data Outcome { work: Work, came_back: List<Size> }
+// A hot spot that came back after a work. One that `is_elsewhere` went to another stack or wall,
+// but its tickets fit the work's just as well.
+pub data Comeback { rank: Size, is_elsewhere: Bool }
+
+pub data Outcome { work: Work, came_back: List<Comeback> }
 
 pub data Progress {
   timing: Timing?,            // none if there's no day to count to, and so no hot spot
@@ -22,13 +25,16 @@ spec fn is_done_on(spot: HotSpot, work: Work, to: Date?) -> Bool {
   work.source == spot.source and work.finished is some(day) and day <= (to else day)
 }
 
-spec fn Outcome.names_what_came_back(self, spots: [HotSpot], repeat_days: Int) -> Bool {
-  every rank: Size {
-    @came_back.has(rank)
-      == (1 <= rank <= spots.size
-        and spots[rank - 1].source == @work.source
-        and two_flats_called_after(spots[rank - 1], @work, repeat_days))
-  }
+spec fn Outcome.names_what_came_back(self, found: Findings) -> Bool {
+  every named: Comeback { @came_back.has(named) == named.follows(@work, found) }
+}
+
+spec fn Comeback.follows(self, work: Work, found: Findings) -> Bool {
+  found.spots.get(@rank - 1) is some(spot)
+    and found.other_fits.get(@rank - 1) is some(others)
+    and @is_elsewhere == (spot.source != work.source)
+    and (spot.source == work.source or others.has(work.source))
+    and two_flats_called_after(spot, work, found.criteria.repeat_days)
 }
 
 pub fn assess(found: Findings, recorded: [Work], quiet_days: Size) -> Progress {
@@ -54,9 +60,7 @@ pub fn assess(found: Findings, recorded: [Work], quiet_days: Size) -> Progress {
     }
   }
 
-  claim every outcome in result.outcomes {
-    outcome.names_what_came_back(found.spots, found.criteria.repeat_days)
-  }
+  claim every outcome in result.outcomes { outcome.names_what_came_back(found) }
 
   // No hot spot is hidden behind a less urgent status, or below a less urgent row.
   claim actions.hide_no_spot(result.actions, found.spots, result.standings)
@@ -71,7 +75,7 @@ pub fn assess(found: Findings, recorded: [Work], quiet_days: Size) -> Progress {
     timing,
     actions: actions.list(found.spots, standings),
     standings,
-    outcomes: known.map(work => outcome_of(work, found.spots, found.criteria.repeat_days)),
+    outcomes: known.map(work => outcome_of(work, found)),
     ordered_later: recorded.size - known.size,
   }
 }
@@ -111,13 +115,16 @@ fn standings_of(spots: [HotSpot], known: [Work], timing: Timing?) -> List<Standi
   standings
 }
 
-fn outcome_of(work: Work, spots: [HotSpot], repeat_days: Size) -> Outcome {
-  claim result.work == work and result.names_what_came_back(spots, repeat_days)
+fn outcome_of(work: Work, found: Findings) -> Outcome {
+  require found.other_fits.size == found.spots.size
+  claim result.work == work and result.names_what_came_back(found)
 
-  var came_back = List<Size>()
-  for at, spot in spots {
-    if spot.source == work.source and statuses.came_back_after(spot, work, repeat_days) {
-      came_back.push(at + 1)
+  var came_back = List<Comeback>()
+  for at, spot in found.spots {
+    is_elsewhere = spot.source != work.source
+    if is_elsewhere and not found.other_fits[at].has(work.source) { continue }
+    if statuses.came_back_after(spot, work, found.criteria.repeat_days) {
+      came_back.push(Comeback { rank: at + 1, is_elsewhere })
     }
   }
 

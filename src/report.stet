@@ -4,8 +4,7 @@ import ./actions { Action }
 import ./diagram
 import ./estate { Estate, Source }
 import ./findings { Findings }
-import ./hot_spots { HotSpot }
-import ./progress { Outcome, Progress }
+import ./progress { Comeback, Outcome, Progress }
 import ./rates { Comparison, Rate }
 import ./repeats { Repeat }
 import ./statuses { Status }
@@ -100,7 +99,7 @@ fn action_row(built: Estate, action: Action) -> List<Text> {
     action.status.label,
     "{action.flats_waiting}",
     "{action.last_call}",
-    rank_list(action.ranks),
+    action.ranks.map(rank => "#{rank}").join(","),
   ]
 }
 
@@ -119,6 +118,11 @@ fn works_section(built: Estate, assessed: Progress) -> Text {
     assessed.outcomes.map(outcome => work_row(built, outcome)),
   )
 
+  if assessed.outcomes.any(outcome => outcome.came_back.any(named => named.is_elsewhere)) {
+    text += "\nA ? marks a hot spot on another stack or wall, "
+    text += "whose tickets fit the work's just as well.\n"
+  }
+
   cost = assessed.outcomes.sum(outcome => outcome.work.billed())
   text + "\nThese works cost HK${money(cost)}, which isn't in the totals above.\n"
 }
@@ -136,12 +140,13 @@ fn work_row(built: Estate, outcome: Outcome) -> List<Text> {
     "{work.ordered}",
     work.finished.map(day => "{day}") else "not yet",
     work.cost.map(cost => money(cost)) else "not billed",
-    rank_list(outcome.came_back),
+    comeback_list(outcome.came_back),
   ]
 }
 
-fn rank_list(ranks: [Size]) -> Text {
-  if ranks.is_empty() { "-" } else { ranks.map(rank => "#{rank}").join(",") }
+fn comeback_list(list: [Comeback]) -> Text {
+  if list.is_empty() { return "-" }
+  list.map(named => if named.is_elsewhere { "#{named.rank}?" } else { "#{named.rank}" }).join(",")
 }
 
 fn hot_spot_section(built: Estate, found: Findings, assessed: Progress?) -> Text {
@@ -152,23 +157,23 @@ fn hot_spot_section(built: Estate, found: Findings, assessed: Progress?) -> Text
   text += "A hot spot needs two flats or more. It's a place to inspect, not a diagnosis.\n"
   if found.spots.is_empty() { return text + "\nNone found.\n" }
 
-  for at, spot in found.spots {
+  for at in 0..found.spots.size {
     status = assessed.map(each => each.standings[at].status)
-    text += "\n#{at + 1} {describe_spot(built, found, spot, status)}"
+    text += "\n#{at + 1} {describe_spot(built, found, at, status)}"
   }
 
   text
 }
 
-fn describe_spot(built: Estate, found: Findings, spot: HotSpot, status: Status?) -> Text {
+fn describe_spot(built: Estate, found: Findings, at: Size, status: Status?) -> Text {
+  spot = found.spots[at]
   source = built.sources[spot.source]
   var body = status.map(each => "Status: {each.label}.\n") else ""
   body += "{spot.flat_count} flats, {spot.tickets.size} tickets, "
   body += "HK${money(total_cost(spot.tickets))}, {date_span(spot.tickets)}.\n"
   body += "{describe_comparison(source, found.comparisons[spot.source])}\n"
 
-  others =
-    spot.other_sources(built, found.criteria.reach).map(other => source_name(built.sources[other]))
+  others = found.other_fits[at].map(other => source_name(built.sources[other]))
   if not others.is_empty() {
     body += "These tickets fit {others.join(" and ")} just as well.\n"
   }
