@@ -1210,6 +1210,26 @@ test "one flat's calls after a work never earn it a ?, however many they are" wi
   })
 }
 
+test "an option that's given twice is refused, even with the same value" with scenarios {
+  (option, first, other) = each(
+    ("--works", "works", "more"),
+    ("--days", "30", "7"),
+    ("--floors", "1", "2"),
+    ("--repeat-days", "365", "7"),
+    ("--quiet-days", "90", "7"),
+    ("--from", "2026-01-01", "2026-06-02"),
+    ("--to", "2026-12-31", "2026-06-01"),
+  )
+  again = "{option}{each(" ", "=")}{each(first, other)}"
+  with_rows(two_damp_walls, () => {
+    write_file("works", works_header + "W1,2026-06-03,T1,K1,,,2026-06-10,18000\n")
+    write_file("more", works_header + "W2,2026-07-01,T1,North,,,,\n")
+    ran = run_command("{option} {first} layout tickets {again}")
+    expect ran.exit_code == 2 and ran.stdout == ""
+    expect ran.stderr.contains("{option} was given twice")
+  })
+}
+
 const example_layout: [u8] = embed "../example/layout.json"
 const example_tickets: [u8] = embed "../example/tickets.csv"
 const example_report: [u8] = embed "../example/report.txt"
