@@ -24,8 +24,8 @@ That prints [example/report.txt](example/report.txt), whose first hot spot begin
 | `--works FILE` | none | Read the works on stacks and walls, and say what still needs action |
 | `--quiet-days N` | 90 | With `--works`, call a hot spot quiet after more than N days with no call |
 
-It exits with 1 for a mistake in a file, 2 for a wrong option or a file that can't be read, and 3 if
-the report couldn't be written.
+It exits with 1 for a mistake in a file, 2 for a wrong option, one that's given twice or a file that
+can't be read, and 3 if the report couldn't be written.
 
 ## The layout and the tickets
 Both are UTF-8, so names may be Chinese. Case and surrounding spaces don't count in a name.

@@ -66,7 +66,7 @@ fn make_report(options: Options) -> Text {
 }
 
 fn main() -> u8 {
-  options = cli.read<Options>("leakspots") catch e { return cli.report(e) }
+  options = cli.read<Options>("leakspots", reject_repeats: true) catch e { return cli.report(e) }
   text = make_report(options) catch e {
     match e {
       BadFile(file) => {
