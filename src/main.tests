@@ -1230,6 +1230,20 @@ test "an option that's given twice is refused, even with the same value" with sc
   })
 }
 
+test "a row that's run into the header gives no report" with scenarios {
+  (file, headings, row) = each(
+    ("tickets", header, "R1,2026-03-01,T1,3,A,kitchen ceiling,,100,x"),
+    ("works", works_header, "W1,2026-03-01,T1,K1,,,,100,x"),
+  )
+  with_rows(two_damp_walls, () => {
+    write_file("works", works_header)
+    write_file(file, "{headings.trim()},remark{row}\n")
+    reason = `the header has a column "2026-03-01", so a row may have run into it`
+    expect run_command("layout tickets --works works")
+      == CommandResult { exit_code: 1, stderr: "leakspots: {file}: {reason}\n" }
+  })
+}
+
 const example_layout: [u8] = embed "../example/layout.json"
 const example_tickets: [u8] = embed "../example/tickets.csv"
 const example_report: [u8] = embed "../example/report.txt"
