@@ -63,6 +63,7 @@ The rest are details:
 - Invisible marks are dropped from headings too, and a row with nothing else in its cells is blank.
   An appended file's byte-order mark may come before a quoted cell. A date or a cost that has a mark
   in it is refused.
+- A heading is only refused as a date if it's written like 2026-03-31, so 31/3/26 is a good one.
 - In the tickets' file, a quoted cell may have several lines. But its row, or the header, is bad if
   the cell holds what looks like a ticket's row. That takes eight cells or more, which are between
   two `"` ditto marks, or have a date or one of the layout's flats where a ticket has it.

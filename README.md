@@ -51,6 +51,10 @@ and 0, stay different.
 `repaired` and `cost` in any order. Other columns are ignored. Write dates as 2026-03-31, and costs in
 HK$ as 1200.50, with no comma. Leave `repaired` and `cost` blank until they're known.
 
+In this file and the works', the header is refused if an ignored column's heading is just a date or a
+tower's name, since that's how a row looks once it has run into a header with no line ending. "Status on
+2026-03-31" is a good heading.
+
 Three mistakes in this file aren't caught:
 - Stray quotes can hide a row whose date and flat are both wrong. If such a row ends in `pipe 4"`,
   and the row above it in `"urgent`, it's read as part of that row's remark, and isn't counted.

@@ -11,16 +11,32 @@ pub MissingColumns is Shown {
   fn text(self) -> Text { "the header has no column for: {@names.join(", ")}" }
 }
 
+pub data RowInHeader { heading: Text }
+
+pub RowInHeader is Shown {
+  fn text(self) -> Text {
+    "the header has a column \"{@heading}\", so a row may have run into it"
+  }
+}
+
 // Each heading is kept as its `name_key`.
 pub type Header { pub readonly names: List<Text> }
 
 // Each of the `needed` columns has to be there once. Any others are ignored.
-pub fn read_header(cells: [Text], line: Size, needed: [Text]) -> Header {
+pub fn read_header(cells: [Text], line: Size, needed: [Text], built: Estate) -> Header {
   names = cells.map(name => name_key(name))
   missing = needed.filter(column => not names.has(column))
   if not missing.is_empty() { fail MissingColumns { names: missing } }
   if needed.any(column => names.count(name => name == column) > 1) {
     fail csv.ParseError { line, kind: :duplicate_column }
+  }
+
+  // A row that's added to a header with no line ending would pass for more ignored columns.
+  for at, name in names {
+    if needed.has(name) { continue }
+    if Date.read(name) is not none or built.tower_names.find(name) is not none {
+      fail RowInHeader { heading: clean_name(cells[at]) }
+    }
   }
 
   Header { names }

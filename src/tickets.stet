@@ -125,7 +125,7 @@ pub fn disagreement(id: Str, earlier_line: Int, columns: [Text]) -> BadRow {
 fn each_row(text: Str, built: Estate, handle: fn(Header, Int, [Text])) {
   var reader = csv.reader(text, ',')
   if not reader.next() { fail MissingColumns { names: row_columns } }
-  header = csv_rows.read_header(reader.row, reader.line, row_columns)
+  header = csv_rows.read_header(reader.row, reader.line, row_columns, built)
   if stray_quotes.hide_a_ticket(reader.row, header.names, built) { fail QuoteInHeader {} }
 
   while reader.next() {

@@ -27,7 +27,7 @@ const columns: List<Text> = ["id", "ordered", "tower", "name", "from", "to", "fi
 // Returns the works in order of date and then id. Their total cost is known to fit in an Hkd.
 pub fn parse(text: Str, built: Estate) -> List<Work> {
   rows = split_rows(csv_rows.without_marks_before_quotes(text))
-  header = read_header(rows) catch e { fail WorkErrors { messages: ["{e}"] } }
+  header = read_header(rows, built) catch e { fail WorkErrors { messages: ["{e}"] } }
 
   var works = List<Work>(), messages = List<Text>()
   var lines_by_id = Map<Text, Int>(), total: Hkd = 0
@@ -86,10 +86,10 @@ BadHeader is Shown {
   fn text(self) -> Text { "line {@line}: {@reason}" }
 }
 
-fn read_header(rows: [Row]) -> Header {
+fn read_header(rows: [Row], built: Estate) -> Header {
   first = rows.first() else fail MissingColumns { names: columns }
   if first.fault is some(reason) { fail BadHeader { line: first.line, reason } }
-  csv_rows.read_header(first.cells, first.line, columns)
+  csv_rows.read_header(first.cells, first.line, columns, built)
 }
 
 fn read_work(id: Str, header: Header, cells: [Text], built: Estate) -> Work {
