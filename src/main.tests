@@ -1244,6 +1244,57 @@ test "a row that's run into the header gives no report" with scenarios {
   })
 }
 
+const uneven_heights = """
+  \{
+    "estate": "Court",
+    "kinds": [
+      \{"name": "kitchen drain", "problems": ["kitchen ceiling", "damp wall"]},
+      \{"name": "outside wall", "problems": ["window seepage", "damp wall"]}
+    ],
+    "towers": [
+      \{
+        "name": "T1",
+        "floors": [
+          "1", "2", "3", "4", "5", "6", "7", "8", "9", "10", "11", "12",
+          "13", "14", "15", "16", "17", "18", "19", "20", "21", "22", "23"
+        ],
+        "flats": ["A", "B"],
+        "stacks": [
+          \{"name": "K1", "kind": "kitchen drain", "flats": ["A"], "to": "5"},
+          \{"name": "K2", "kind": "kitchen drain", "flats": ["B"]}
+        ],
+        "walls": [
+          \{"name": "North", "kind": "outside wall", "flats": ["A"], "to": "20"},
+          \{"name": "South", "kind": "outside wall", "flats": ["B"], "to": "19"}
+        ]
+      }
+    ]
+  }
+  """
+
+test "ratios of exactly 1.15 and 0.95 are rounded up" with scenarios {
+  rows: List<Text> = [
+    "R1,2026-03-01,T1,1,A,kitchen ceiling,,",
+    "R2,2026-03-01,T1,3,B,kitchen ceiling,,",
+    "R3,2026-03-01,T1,6,B,kitchen ceiling,,",
+    "R4,2026-03-01,T1,9,B,kitchen ceiling,,",
+    "R5,2026-03-01,T1,12,B,kitchen ceiling,,",
+    "R6,2026-03-01,T1,15,A,window seepage,,",
+    "R7,2026-03-01,T1,18,B,window seepage,,",
+  ]
+  with_rows(rows, () => {
+    write_file("layout", uneven_heights)
+    expected = """
+      Tower  Name   Kind                     Flats          Similar  Ratio
+      T1     K1     kitchen drain   1 of 5 (20.0%)  4 of 23 (17.4%)   1.2x
+      T1     K2     kitchen drain  4 of 23 (17.4%)   1 of 5 (20.0%)   0.9x
+      T1     North  outside wall    1 of 20 (5.0%)   1 of 19 (5.3%)   1.0x
+      T1     South  outside wall    1 of 19 (5.3%)   1 of 20 (5.0%)   1.1x
+      """
+    expect printed().contains(expected)
+  })
+}
+
 const example_layout: [u8] = embed "../example/layout.json"
 const example_tickets: [u8] = embed "../example/tickets.csv"
 const example_report: [u8] = embed "../example/report.txt"
