@@ -32,6 +32,7 @@ again would bring its old cost back. The refusal is in `Ledger.add`.
 15. Pasting the same rows in a second time changes nothing in the report but the count of merged rows.
 16. Only rows with the same id are merged. If no id is repeated, the report says nothing of merging.
 17. Invisible marks in ids and names change nothing in the report.
+18. Every printed rate and ratio is the exact figure to the nearest tenth, with halves up.
 
 ## Other rules that a user would notice
 The owner has decided these:

@@ -93,7 +93,8 @@ That's the number of ticket rows less the number of tickets, over the whole file
    equally many, it goes to the one with more different complaints, where all of one flat's tickets
    about one problem count once. What's left of the other is grouped again.
 4. A stack's or wall's rate is the share of its flats with a complaint that it may have caused. It's
-   compared with all the others of its kind, taken together.
+   compared with all the others of its kind, taken together. Rates and ratios are printed to the
+   nearest tenth, with an exact half rounded up.
 5. Hot spots are ranked by their number of flats, then by how many percentage points that rate is
    above the others', then by cost, and then oldest first.
 
@@ -190,6 +191,8 @@ Proved about hot spots, totals and repeats, mostly on `analyze` in src/findings.
 - A hot spot with more flats always ranks above one with fewer.
 - A stack's or wall's rate counts a flat once if it has a complaint in the period that the stack or
   wall may have caused, and counts no other flat as complaining.
+- A percentage or a ratio is the exact figure for its counts of flats, to the nearest tenth, with halves
+  up. That the report prints those figures is only tested.
 - Each repeat starts with a call in the period, made from one to `--repeat-days` days after the repair
   that it names, which was for the same problem in the same flat.
 - A repeat covers exactly the period's calls from its flat about its problem, from the day of its

@@ -51,11 +51,38 @@ pub fn compare(built: Estate, list: [Ticket]) -> List<Comparison> {
   })
 }
 
+// A figure as it's printed. A float won't do, since it has an exact half such as 1.15 a little off.
+pub type Tenths = Decimal(1)
+
+// The exact figure is at most half a tenth below `rounded`, and less than half a tenth above it.
+spec fn is_nearest_tenth(rounded: Tenths, numerator: Int, denominator: Int) -> Bool {
+  (2 * rounded.units - 1) * denominator <= 20 * numerator < (2 * rounded.units + 1) * denominator
+}
+
+fn nearest_tenth(numerator: Int, denominator: Int) -> Tenths {
+  require numerator >= 0 and denominator > 0
+
+  Tenths.from_ratio(numerator, denominator, :half_up) else panic("no estate has that many flats")
+}
+
+pub fn Rate.percent(self) -> Tenths {
+  claim is_nearest_tenth(result, 100 * @complained, @served)
+
+  nearest_tenth(100 * @complained, @served)
+}
+
 // How many times the rate of similar sources this one's is. It's none if they have no complaints.
-pub fn Comparison.ratio(self) -> F64? {
+pub fn Comparison.ratio(self) -> Tenths? {
+  claim if @similar is some(others) and others.complained != 0 {
+    result is some(ratio)
+      and is_nearest_tenth(ratio, @own.complained * others.served, @own.served * others.complained)
+  } else {
+    result is none
+  }
+
   similar = try @similar
   if similar.complained == 0 { return none }
-  F64(@own.complained * similar.served) / F64(similar.complained * @own.served)
+  nearest_tenth(@own.complained * similar.served, similar.complained * @own.served)
 }
 
 // How far this rate is above that of similar sources. With a single division, equal fractions give

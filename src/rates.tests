@@ -10,7 +10,7 @@ test "a stack is compared with the others of its kind, in every tower" {
   soil = compare(court(), list)[0]
   expect soil.own == Rate { complained: 2, served: 11 }
   expect soil.similar == Rate { complained: 1, served: 8 }
-  expect soil.ratio() == 16.0 / 11.0
+  expect soil.ratio() == 1.5
 }
 
 test "there's no ratio without similar sources, or if they have no complaints" {

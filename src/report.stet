@@ -249,7 +249,7 @@ fn rate_row(built: Estate, source: Source, comparison: Comparison) -> List<Text>
     source.kind,
     rate_text(comparison.own),
     comparison.similar.map(rate_text) else "-",
-    comparison.ratio().map(ratio => "{ratio.to_fixed(1)}x") else "-",
+    comparison.ratio().map(ratio => "{ratio}x") else "-",
   ]
 }
 
@@ -262,10 +262,7 @@ fn tower_section(built: Estate, found: Findings) -> Text {
   text
 }
 
-fn rate_text(rate: Rate) -> Text {
-  percent = F64(100 * rate.complained) / F64(rate.served)
-  "{rate.complained} of {rate.served} ({percent.to_fixed(1)}%)"
-}
+fn rate_text(rate: Rate) -> Text { "{rate.complained} of {rate.served} ({rate.percent()}%)" }
 
 fn source_name(source: Source) -> Text { "{source.form.name} {source.name} ({source.kind})" }
 
