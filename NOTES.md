@@ -1,12 +1,7 @@
 # Notes
 
 ## Open questions about the spec
-**May a later row replace a ticket's repair date or cost with a different one?** The request to merge
-rows says that each is "the last one given". But if one row says HK$500 and another HK$800, the report
-would then change when the sheet is sorted. That breaks rule 7, which the request doesn't mention. So
-such a file is still refused, with both lines, and the office clears the cell that's wrong. If the
-later row should win, rule 7 needs that exception, and so does rule 15, since pasting an old month in
-again would bring its old cost back. The refusal is in `Ledger.add`.
+None.
 
 ## Rules that must always hold
 1. One flat never makes a hot spot, however often it calls, and calling again doesn't raise its
@@ -16,13 +11,14 @@ again would bring its old cost back. The refusal is in `Ledger.add`.
 4. Complaints are only grouped if they're close in time, and near each other on one stack or wall.
 5. Two such complaints from different flats are never both left outside the hot spots. Nor is one
    that a hot spot's own stack or wall links to it.
-6. No ticket is dropped in silence. It's counted in the report, or the file is refused. The one
-   exception is that stray quotes can hide a row whose date and flat are both wrong.
+6. No ticket is dropped in silence. It's counted in the report, or the file is refused. But stray
+   quotes can hide even a correct row, since the check for them is a guess. And a row that's run into
+   the header is only noticed by a date or a tower's name, so one with mistakes there can be lost.
 7. The order of the tickets in the file makes no difference to the report.
 8. No ticket's cost is in two repeats, so the repeats never cost more than the summary's total.
 9. Tickets reported after `--to` change no hot spot and no repeat.
-10. How often a flat calls about one problem never breaks a tie between two stacks or walls for a
-    shared ticket.
+10. Within a group, one flat's calls about one problem count once in a tie between two stacks or walls
+    for a shared ticket.
 11. A hot spot is called repaired exactly when each of its tickets has a work on that stack or wall,
     on its floor, finished on or after the day of the call, and not after `--to`.
 12. One flat's calls, however many, never make a hot spot come back after a work, or put it under
@@ -38,7 +34,11 @@ again would bring its old cost back. The refusal is in `Ledger.add`.
 The owner has decided these:
 - A flat's repeated calls may join its neighbors' complaints over time, since that's how a lasting
   leak looks. Links make chains, so a hot spot can last longer than `--days`.
-- Remarks of several lines are needed, and the check for stray quotes isn't to be made any sharper.
+- A call more than `--days` from that flat's other calls about the problem may join a different group,
+  and counts in that group's tie.
+- Two different costs or repair dates for one id are refused, so that rules 7 and 15 stand.
+- Remarks of several lines are needed. The check for stray quotes is a guess, and isn't to be made any
+  sharper.
 - A cost that may have been split at its comma isn't refused, and nor is an unlikely year.
 - A larger flat doesn't cover a missing one's place. If a top floor has only A and C, its A isn't on
   B's stacks, and isn't next to C on a wall that runs A, B, C.

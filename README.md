@@ -56,8 +56,8 @@ tower's name, since that's how a row looks once it has run into a header with no
 2026-03-31" is a good heading.
 
 Three mistakes in this file aren't caught:
-- Stray quotes can hide a row whose date and flat are both wrong. If such a row ends in `pipe 4"`,
-  and the row above it in `"urgent`, it's read as part of that row's remark, and isn't counted.
+- Stray quotes can hide even a correct row, since the check for them is a guess. If a row has `pipe 4"`,
+  and one above it has `"urgent`, it may be read as part of that row's remark, and not be counted.
 - An unquoted 1,200.50 reads as HK$1 in a row that lacks its last, ignored cell.
 - A mistyped year, such as 2062 for 2026, is taken as written.
 
@@ -90,8 +90,9 @@ That's the number of ticket rows less the number of tickets, over the whole file
    place along it.
 2. A chain of links makes a group. A group with two or more different flats may become a hot spot.
 3. Where groups share a ticket, the one with more flats gets it, with its whole cost. If they have
-   equally many, it goes to the one with more different complaints, where all of one flat's tickets
-   about one problem count once. What's left of the other is grouped again.
+   equally many, it goes to the one with more different complaints, where one flat's tickets about one
+   problem count once within a group. What's left of the other is grouped again. A call more than
+   `--days` from that flat's other calls about the problem may join a different group, and counts there.
 4. A stack's or wall's rate is the share of its flats with a complaint that it may have caused. It's
    compared with all the others of its kind, taken together. Rates and ratios are printed to the
    nearest tenth, with an exact half rounded up.
@@ -231,7 +232,8 @@ These are only tested:
   reach the report unchanged.
 - Which rows of one id are refused for disagreeing, how a merged id is spelled, and that pasting rows in
   again changes nothing in the report but the count of merged rows.
-- Which group gets a shared ticket, and that how often a flat calls never breaks a tie for it.
+- Which group gets a shared ticket, and that within a group, one flat's calls about one problem count
+  once in a tie for it.
 - That one group isn't split into several hot spots without need, and which other stacks and walls
   are named with a hot spot.
 - How many flats a stack or wall serves, the rate of similar ones, and the ranking of hot spots that

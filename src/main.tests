@@ -429,6 +429,57 @@ test "a shared ticket goes to more different complaints, not to more calls" with
   })
 }
 
+const two_drains_and_wall = """
+  \{
+    "estate": "Court",
+    "kinds": [
+      \{"name": "kitchen drain", "problems": ["kitchen ceiling", "damp wall"]},
+      \{"name": "outside wall", "problems": ["window seepage", "damp wall"]}
+    ],
+    "towers": [
+      \{
+        "name": "T1",
+        "floors": ["5", "6", "7", "8", "9"],
+        "flats": ["A", "B", "D"],
+        "stacks": [
+          \{"name": "K1", "kind": "kitchen drain", "flats": ["A", "D"]},
+          \{"name": "K2", "kind": "kitchen drain", "flats": ["B"]}
+        ],
+        "walls": [\{"name": "North", "kind": "outside wall", "flats": ["A", "B"]}]
+      }
+    ]
+  }
+  """
+
+test "a call after more than --days may join another group, and counts in its tie" with scenarios {
+  rows: List<Text> = [
+    "R1,2026-03-01,T1,9,D,kitchen ceiling,,",
+    "R2,2026-03-01,T1,8,D,kitchen ceiling,,",
+    "R3,2026-03-01,T1,7,A,damp wall,,",
+    "R4,2026-03-20,T1,7,A,window seepage,,",
+    "R5,2026-03-20,T1,6,B,damp wall,,9000",
+    "R6,2026-03-20,T1,5,B,kitchen ceiling,,",
+    "R7,2026-04-01,T1,7,A,damp wall,,",
+  ]
+  with_rows(rows, () => {
+    write_file("layout", two_drains_and_wall)
+    expected = """
+      #2 T1, wall North (outside wall)
+         2 flats, 3 tickets, HK$9,000.00, from 2026-03-20 to 2026-04-01.
+         Flats with complaints: 2 of 10 (20.0%) on this wall, which is the only one of its kind.
+
+         Ticket  Reported    Flat   Problem                HK$
+         R4      2026-03-20  7/F A  window seepage  not billed
+         R5      2026-03-20  6/F B  damp wall         9,000.00
+         R7      2026-04-01  7/F A  damp wall       not billed
+
+      Repeat repairs
+      """
+    expect printed().contains(expected)
+    expect printed("--to 2026-03-31").contains("#2 T1, stack K2")
+  })
+}
+
 test "a flat's repeated calls join its neighbors' complaints, and all are listed" with scenarios {
   rows: List<Text> = [
     "R1,2026-01-01,T1,3,A,kitchen ceiling,,100",
