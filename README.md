@@ -55,11 +55,7 @@ In this file and the works', the header is refused if an ignored column's headin
 tower's name, since that's how a row looks once it has run into a header with no line ending. "Status on
 2026-03-31" is a good heading.
 
-Three mistakes in this file aren't caught:
-- Stray quotes can hide even a correct row, since the check for them is a guess. If a row has `pipe 4"`,
-  and one above it has `"urgent`, it may be read as part of that row's remark, and not be counted.
-- An unquoted 1,200.50 reads as HK$1 in a row that lacks its last, ignored cell.
-- A mistyped year, such as 2062 for 2026, is taken as written.
+Some mistakes in the files [aren't caught](#limits).
 
 ## A ticket in more than one month's export
 Paste each month's rows under the last, without their header. Rows with the same id are one ticket,
@@ -170,10 +166,25 @@ A ticket's age is counted to `--to`, or else to the estate's newest ticket. So *
 mistyped future year makes hot spots look quiet, unless `--to` is given.** The action list says which
 day it counted to. In the same way, a future year under `finished` can make them look repaired.
 
+## Limits
+None of these gives a warning.
+- `repaired` and "Came back" go by hot spots alone. They miss separate complaints, and calls that go to
+  another stack's or wall's hot spot, except one that a work names with `?`. So a stack can read
+  `repaired` though its flats have called since.
+- A future `--to` makes hot spots look quiet.
+- A mistyped year, such as 2062 for 2026, is taken as written.
+- In the tickets' file, stray quotes can hide even a correct row, since the check for them is a guess. If
+  a row has `pipe 4"`, and one above it has `"urgent`, it may be read as part of that row's remark.
+- In either CSV file, a cost that's split at its comma or cut short can be misread. An unquoted 1,200.50
+  is HK$1 in a row that lacks its last, ignored cell, and 2400 is HK$24 if the file ends after the 4.
+- A row that's run into the header is only noticed by a date or a tower's name, so one with mistakes
+  there can still be lost.
+- Floors that are listed from the top down aren't caught, and the wrong stack or wall may then be blamed.
+
 ## What's proved and what's tested
 The proofs hold for every input that gets a report. They start from what was read from the files, and
-end before the report is put into words. So they don't rule out a row that's lost or misread, and
-[REVIEWS.md](REVIEWS.md) has cases of both.
+end before the report is put into words. So they don't rule out a row that's
+[lost or misread](#limits).
 
 Proved about hot spots, totals and repeats, mostly on `analyze` in src/findings.stet:
 - Every hot spot has tickets from at least two different flats, and its number of flats counts each
@@ -256,7 +267,8 @@ rows, rates and repeats with a slow, independent model, src/model.tests. src/pro
 works on them too, and compares the printed statuses and both sections with src/works_model.tests.
 test/size.sh runs 32,000 flats, 200,000 tickets and 10,000 works through the built program, which takes
 about three seconds. src/ledger.tests compares the merging of drawn rows with a slow model, and
-test/pasted.sh merges 600,000 rows.
+test/pasted.sh merges 600,000 rows. src/estate.tests puts invisible marks all through drawn files, and
+src/report.tests compares the printed rates and ratios with long division.
 
 It isn't proved that every valid input gets a report. Arithmetic and indexes are checked as the
 program runs, and it would stop with 101 rather than print a number that had overflowed.
