@@ -1,13 +1,13 @@
 // These tests are about the headers of both files, the tickets' and the works'.
 import random
-import ./fixtures { court, header, layout_text, works_header }
+import ./fixtures { court, tickets_header, layout_text, works_header }
 import ./layout
 import ./tickets
 import ./works
 
-table File   | headings: Str | row: Str {
-  of_tickets | header        | "N1,2026-03-01,East,5,B,ceiling,,"
-  of_works   | works_header  | "N1,2026-03-01,East,S1,,,,"
+table File   | headings: Str  | row: Str {
+  of_tickets | tickets_header | "N1,2026-03-01,East,5,B,ceiling,,"
+  of_works   | works_header   | "N1,2026-03-01,East,S1,,,,"
 }
 
 // Returns none if the file is refused.

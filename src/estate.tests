@@ -1,7 +1,7 @@
 // These tests put invisible marks in the ids and names of all three files.
 import random { Rng }
 import ./findings { Criteria }
-import ./fixtures { header, layout_text, works_header }
+import ./fixtures { tickets_header, layout_text, works_header }
 import ./grouping { Reach }
 import ./layout
 import ./progress
@@ -103,7 +103,7 @@ test "invisible marks in ids and names change nothing in the report" (seed: u32,
 fn court_files() -> Files {
   Files {
     layout: layout_text,
-    tickets: header + "R1,2026-03-01,East,5,B,damp,,\nR2,2026-03-02,East,6,A,lock,,200\n",
+    tickets: tickets_header + "R1,2026-03-01,East,5,B,damp,,\nR2,2026-03-02,East,6,A,lock,,200\n",
     works: works_header + "W1,2026-02-01,East,F1,,,,\nW2,2026-02-02,East,F1,2,3,,900\n",
   }
 }
@@ -150,7 +150,7 @@ test "an appended file's byte-order mark may come before a quoted id or a blank 
 test "invisible marks don't help stray quotes to hide a ticket" {
   mark = each(marks)
   rows = "R1,2026-03-01,East,5,B,damp,,,\"urgent\nR2,2/3/26,East{mark},{mark}6,A{mark},damp,,,4\"\n"
-  expect Files { ..court_files(), tickets: "{header.trim()},remark\n{rows}" }.answer()
+  expect Files { ..court_files(), tickets: "{tickets_header.trim()},remark\n{rows}" }.answer()
     == "line 2: a quoted cell runs on into another ticket's row"
 }
 

@@ -44,7 +44,7 @@ pub fn court() -> Estate {
 
 pub fn date(text: Str) -> Date { Date.read(text) else panic("that's a date") }
 
-pub const header = "id,reported,tower,floor,flat,problem,repaired,cost\n"
+pub const tickets_header = "id,reported,tower,floor,flat,problem,repaired,cost\n"
 pub const works_header = "id,ordered,tower,name,from,to,finished,cost\n"
 
 pub fn day(number: Int) -> Date {
@@ -54,7 +54,7 @@ pub fn day(number: Int) -> Date {
 // Makes tickets from lines of an id, a day's number, a tower, a floor, a flat and a problem, which
 // may go on with the day of the repair (or -) and a cost: "a 0 East 3 A ceiling 2 500".
 pub fn ticket_file(lines: [Text]) -> Text {
-  var text: Text = header
+  var text: Text = tickets_header
   for line in lines {
     words = line.words().list()
     reported = day(words[1].to_int() else panic("a day's number"))

@@ -1,7 +1,7 @@
 // These tests run the real main on a simulated machine.
 import random
 import server/scenarios { CommandResult, run_command, start_command, write_file }
-import ./fixtures { header, layout_text, ticket_file, works_header }
+import ./fixtures { tickets_header, layout_text, ticket_file, works_header }
 import ./sketches { Sketch, plain_floors }
 
 const year: List<Text> = [
@@ -289,7 +289,7 @@ const drain_and_wall = """
 fn with_rows(rows: [Text], scene: fn()) {
   with_tickets([], () => {
     write_file("layout", drain_and_wall)
-    write_file("tickets", header + rows.join("\n"))
+    write_file("tickets", tickets_header + rows.join("\n"))
     scene()
   })
 }
@@ -1283,7 +1283,7 @@ test "an option that's given twice is refused, even with the same value" with sc
 
 test "a row that's run into the header gives no report" with scenarios {
   (file, headings, row) = each(
-    ("tickets", header, "R1,2026-03-01,T1,3,A,kitchen ceiling,,100,x"),
+    ("tickets", tickets_header, "R1,2026-03-01,T1,3,A,kitchen ceiling,,100,x"),
     ("works", works_header, "W1,2026-03-01,T1,K1,,,,100,x"),
   )
   with_rows(two_damp_walls, () => {

@@ -2,7 +2,7 @@
 // There are few floors, problems, days and costs, so that overlaps and ties are common.
 import json
 import random { Rng }
-import ./fixtures { day, header, works_header }
+import ./fixtures { day, tickets_header, works_header }
 
 // Floors are counted from the bottom. They only get names when the files are written.
 pub data Home { tower: Int, floor: Int, door: Int }
@@ -148,7 +148,7 @@ fn names(prefix: Str, numbers: [Int]) -> Text {
 }
 
 pub fn Sketch.ticket_file(self, floors: [Text]) -> Text {
-  header + @calls.map(call => call.row(floors)).join("")
+  tickets_header + @calls.map(call => call.row(floors)).join("")
 }
 
 fn Call.row(self, floors: [Text]) -> Text {

@@ -1,5 +1,5 @@
 import random { Rng }
-import ./fixtures { court, date, header }
+import ./fixtures { court, date, tickets_header }
 
 const good_row = "T1,2026-03-01,East,5,B,ceiling,2026-03-04,1200.50\n"
 
@@ -9,11 +9,11 @@ fn errors(text: Str) -> List<Text> {
 }
 
 fn error_with(before: Str, after: Str) -> Text {
-  errors(header + good_row.replace(before, after)).join("; ").trim_prefix("line 2: ")
+  errors(tickets_header + good_row.replace(before, after)).join("; ").trim_prefix("line 2: ")
 }
 
 test "a row becomes a ticket" {
-  expect parse(header + good_row, court()).tickets == [
+  expect parse(tickets_header + good_row, court()).tickets == [
     Ticket {
       id: "T1",
       reported: date("2026-03-01"),
@@ -29,23 +29,24 @@ test "a spreadsheet's habits make no difference" {
   text = "\u{feff}Cost, ID ,Reported,Tower,Floor,Flat,Problem,Repaired,Remarks\r\n"
     + ",,,,,,,,\r\n"
     + "1200.5, T1 ,2026-03-01,EAST, 5,b,Ceiling ,2026-03-04,\"天花滲水,\nagain\"\r\n"
-  expect parse(text, court()) == parse(header + good_row, court())
+  expect parse(text, court()) == parse(tickets_header + good_row, court())
 }
 
 test "spaces around any cell make no difference" {
-  text = header + each(good_row, "T1,2026-03-01,East,5,B,ceiling,,\n")
+  text = tickets_header + each(good_row, "T1,2026-03-01,East,5,B,ceiling,,\n")
   expect parse(text.replace(",", " , "), court()) == parse(text, court())
 }
 
 test "an open ticket has no repair date and no cost" {
-  [ticket] =
-    parse(header + "T1,2026-03-01,East,5,B,ceiling,,\n", court()).tickets else panic("one row")
+  [ticket] = parse(tickets_header + "T1,2026-03-01,East,5,B,ceiling,,\n", court()).tickets
+    else panic("one row")
   expect ticket.repaired is none and ticket.cost is none
 }
 
 test "tickets come out in order of date, then id" {
   rows = ["c,2026-03-02", "d,2026-03-01", "b,2026-03-02"].map(start => "{start},East,1,A,damp,,\n")
-  expect parse(header + rows.join(""), court()).tickets.map(ticket => ticket.id) == ["d", "b", "c"]
+  expect parse(tickets_header + rows.join(""), court()).tickets.map(ticket => ticket.id)
+    == ["d", "b", "c"]
 }
 
 test "a flat that doesn't exist is refused" {
@@ -68,7 +69,7 @@ test "a cell that can't be read is refused" {
 
 test "a row that differs from its id's first is refused, even if that one is bad too" {
   rows = good_row.replace("East", "South") + good_row.replace("T1", "t1")
-  expect errors(header + rows) == [
+  expect errors(tickets_header + rows) == [
     `line 2: there is no tower "South"`,
     `line 3: t1 is also on line 2, with a different "tower"`,
   ]
@@ -86,17 +87,18 @@ test "rows with one id are one ticket, and a blank cell wipes out nothing" (seed
     good_row,
   ]
   rng.shuffle(edit rows)
-  expect parse(header + rows.join(""), court())
-    == TicketFile { ..parse(header + good_row, court()), merged_rows: 3 }
+  expect parse(tickets_header + rows.join(""), court())
+    == TicketFile { ..parse(tickets_header + good_row, court()), merged_rows: 3 }
 }
 
 test "the rows of one id may differ in an ignored column" {
-  text = "{header.trim()},status\n{open_row.trim()},open\n{good_row.trim()},closed\n"
-  expect parse(text, court()).tickets == parse(header + good_row, court()).tickets
+  text = "{tickets_header.trim()},status\n{open_row.trim()},open\n{good_row.trim()},closed\n"
+  expect parse(text, court()).tickets == parse(tickets_header + good_row, court()).tickets
 }
 
 test "rows with different ids are different tickets, however alike they are" {
-  file = parse(header + good_row + good_row.replace("T1", each("T2", "T01", "T 1")), court())
+  file =
+    parse(tickets_header + good_row + good_row.replace("T1", each("T2", "T01", "T 1")), court())
   expect file.tickets.size == 2 and file.merged_rows == 0
 }
 
@@ -111,20 +113,20 @@ test "every row that differs from its id's first row is listed with that row's l
   first = "T1,2026-03-01,East,1,A,ceiling,,\n"
   other = first.replace(before, after)
   reason = "T1 is also on line 2, with a different \"{column}\""
-  expect errors(header + first + first + other + other + first)
+  expect errors(tickets_header + first + first + other + other + first)
     == ["line 4: {reason}", "line 5: {reason}"]
 }
 
 test "each column that differs is named" {
-  expect errors(header + good_row + good_row.replace("5,B", "3,A"))
+  expect errors(tickets_header + good_row + good_row.replace("5,B", "3,A"))
     == [`line 3: T1 is also on line 2, with a different "floor" and "flat"`]
 }
 
 test "a good row doesn't make up for a bad one with the same id" {
   (before, after) = each(("1200.50", "-1"), ("03-04", "02-28"), ("03-04", "04-31"))
   bad = good_row.replace(before, after)
-  expect errors(header + bad + good_row) == ["line 2: {error_with(before, after)}"]
-  expect errors(header + good_row + bad) == ["line 3: {error_with(before, after)}"]
+  expect errors(tickets_header + bad + good_row) == ["line 2: {error_with(before, after)}"]
+  expect errors(tickets_header + good_row + bad) == ["line 3: {error_with(before, after)}"]
 }
 
 test "two different repair dates or costs are refused, whichever comes first" {
@@ -132,70 +134,72 @@ test "two different repair dates or costs are refused, whichever comes first" {
     each(("repaired", "03-04", "03-05"), ("cost", "1200.50", "1200.51"), ("cost", "1200.50", "0"))
   var rows: List<Text> = [good_row, open_row, good_row.replace(before, after)]
   if each(false, true) { rows.reverse() }
-  expect errors(header + open_row + rows.join(""))
+  expect errors(tickets_header + open_row + rows.join(""))
     == ["line 5: T1 is also on line 3, with a different \"{column}\""]
 }
 
 test "costs that can't be added up are refused" {
   row = good_row.replace("1200.50", "90000000000000000")
-  expect errors(header + row + row.replace("T1", "T2"))
+  expect errors(tickets_header + row + row.replace("T1", "T2"))
     == ["line 3: the costs are too large to add up"]
 }
 
 test "a ticket's cost counts once toward the largest total, whichever row gives it" {
   row = good_row.replace("1200.50", "90000000000000000")
-  expect errors(header + row + open_row + row) == []
-  expect errors(header + open_row + row.replace("T1", "T2") + row)
+  expect errors(tickets_header + row + open_row + row) == []
+  expect errors(tickets_header + open_row + row.replace("T1", "T2") + row)
     == ["line 4: the costs are too large to add up"]
 }
 
 test "every column is needed, in every row" {
-  expect errors(header) == []
-  expect errors(header.replace("repaired", "fixed")) == ["the header has no column for: repaired"]
+  expect errors(tickets_header) == []
+  expect errors(tickets_header.replace("repaired", "fixed"))
+    == ["the header has no column for: repaired"]
   expect errors("").size == 1
-  expect errors(header + "T1,2026-03-01\n")[0].contains("line 2")
+  expect errors(tickets_header + "T1,2026-03-01\n")[0].contains("line 2")
 }
 
 test "two ignored columns may have the same heading" {
-  text = "{header.trim()},note,{each("note", "Note")}\n{good_row.trim()},wet,dry\n"
+  text = "{tickets_header.trim()},note,{each("note", "Note")}\n{good_row.trim()},wet,dry\n"
   expect errors(text) == []
 }
 
 test "ditto marks in an ignored column can't swallow a ticket" {
   (first, second) = (good_row.trim(), good_row.trim().replace("T1", "T2"))
   text = each(
-    "{header.trim()},remarks\n{first},\"\n{second},\"\n",
-    "remarks,{header}\",{first}\n\",{second}\n",
+    "{tickets_header.trim()},remarks\n{first},\"\n{second},\"\n",
+    "remarks,{tickets_header}\",{first}\n\",{second}\n",
   )
   expect errors(text) == ["line 2: a quoted cell runs on into another ticket's row"]
 }
 
 test "ditto marks can't swallow a ticket after a caller's name that has a comma" {
   (first, second) = (good_row.trim(), good_row.trim().replace("T1", "T2"))
-  text = "caller,{header.trim()},remarks\n\"Chan, Mr\",{first},\"\nLee,{second},\"\n"
+  text = "caller,{tickets_header.trim()},remarks\n\"Chan, Mr\",{first},\"\nLee,{second},\"\n"
   expect errors(text) == ["line 2: a quoted cell runs on into another ticket's row"]
 }
 
 test "ditto marks can't swallow a ticket that has a mistake in it" {
   second = each("T2,2/3/26,East,3,B,ceiling,,200,Lee", "T2,2026-03-02,East,3,B,ceiling,,200")
-  text = "{header.trim()},caller,remarks\n{good_row.trim()},Chan,\"\n{second},\"\n"
+  text = "{tickets_header.trim()},caller,remarks\n{good_row.trim()},Chan,\"\n{second},\"\n"
   expect errors(text) == ["line 2: a quoted cell runs on into another ticket's row"]
 }
 
 test "stray quotes can't swallow a ticket that has spaces after its commas" {
   remark = each(`"`, `pipe 4"`)
   second = "T2, 2026-03-02, East, G, lobby, ceiling, , 200"
-  text = "{header.trim()},remarks\r\n{good_row.trim()},\"\r\n{second},{remark}\r\n"
+  text = "{tickets_header.trim()},remarks\r\n{good_row.trim()},\"\r\n{second},{remark}\r\n"
   expect errors(text) == ["line 2: a quoted cell runs on into another ticket's row"]
 }
 
 test "ditto marks can't swallow a ticket whose date and flat are both wrong" {
-  text = "{header.trim()},remarks\n{good_row.trim()},\"\nT2,2/3/26,East,G,lobby,damp,,200,\"\n"
+  text =
+    "{tickets_header.trim()},remarks\n{good_row.trim()},\"\nT2,2/3/26,East,G,lobby,damp,,200,\"\n"
   expect errors(text) == ["line 2: a quoted cell runs on into another ticket's row"]
 }
 
 test "a quote in the header can't swallow a ticket" {
-  text = "{header.trim()},\"remarks\n{good_row.trim()},pipe 4\"\n"
+  text = "{tickets_header.trim()},\"remarks\n{good_row.trim()},pipe 4\"\n"
   expect errors(text) == ["a quoted cell in the header runs on into a ticket's row"]
 }
 
@@ -203,16 +207,16 @@ test "remarks may have several lines, with dates and commas" {
   remarks =
     "\"called,2026-03-02,no answer\nvisited,2026-03-03,checked A,B,C\nalso A,B,C,D,E,F,G,H,J\""
   text = each(
-    "{header.trim()},remarks\n{good_row.trim()},{remarks}\n",
-    "remarks,{header}{remarks},{good_row}",
+    "{tickets_header.trim()},remarks\n{good_row.trim()},{remarks}\n",
+    "remarks,{tickets_header}{remarks},{good_row}",
   )
-  expect parse(text, court()) == parse(header + good_row, court())
+  expect parse(text, court()) == parse(tickets_header + good_row, court())
 }
 
 test "a damaged row is read or refused, and never dropped" (position: u8, byte: u8) {
   var row = copy good_row.bytes
   row[Int(position) % row.size] = byte
-  text = header + row.utf8_lossy()
+  text = tickets_header + row.utf8_lossy()
   expect not errors(text).is_empty() or parse(text, court()).tickets.size == 1
 }
 
@@ -228,7 +232,7 @@ fn Sheet.file(self) -> Text {
 
 fn plain_sheet() -> Sheet {
   Sheet {
-    headings: header.trim().split(',').map(cell => "{cell}"),
+    headings: tickets_header.trim().split(',').map(cell => "{cell}"),
     rows: List.filled_by(4, number => {
       row = "T{number},2026-03-0{number + 1},East,5,B,ceiling,,{number}"
       row.split(',').map(cell => "{cell}")
