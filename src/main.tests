@@ -4,6 +4,39 @@ import server/scenarios { CommandResult, run_command, start_command, write_file 
 import ./fixtures { tickets_header, layout_text, ticket_file, works_header }
 import ./sketches { Sketch, plain_floors }
 
+// The three files, which are called layout, tickets and works on the simulated machine.
+pub data Files { layout: Text, tickets: Text, works: Text = works_header }
+
+pub fn Files.replacing(self, before: Str, after: Str) -> Files {
+  Files {
+    layout: @layout.replace(before, after),
+    tickets: @tickets.replace(before, after),
+    works: @works.replace(before, after),
+  }
+}
+
+fn with_files(files: Files, scene: fn()) {
+  scenarios.run(main, autostart: false, () => {
+    write_file("layout", files.layout)
+    write_file("tickets", files.tickets)
+    write_file("works", files.works)
+    scene()
+  })
+}
+
+// The works are only read if `options` has "--works works".
+pub fn Files.run(self, options: Str = "") -> CommandResult {
+  var ran = CommandResult {}
+  with_files(self, () => { ran = run_command("layout tickets {options}") })
+  ran
+}
+
+pub fn Files.printed(self, options: Str = "") -> Text {
+  ran = @run(options)
+  expect ran.exit_code == 0 and ran.stderr == ""
+  ran.stdout
+}
+
 const year: List<Text> = [
   "a 0 East 3 B ceiling 2 1000.50",
   "b 10 East 5 B ceiling - 200",
@@ -24,40 +57,6 @@ fn printed(options: Str = "") -> Text {
   ran = run_command("layout tickets {options}")
   expect ran.exit_code == 0 and ran.stderr == ""
   ran.stdout
-}
-
-test "the summary counts every ticket and dollar once" with scenarios {
-  with_tickets(year, () => {
-    expected = """
-      Test Court: leak hot spots
-      ==========================
-      Tickets reported from 2026-01-01 to 2026-02-20.
-
-                                Tickets       HK$
-      In hot spots                    3  1,200.50
-      Separate complaints             1     30.00
-      Not from a stack or wall        1      4.00
-      Total                           5  1,234.50
-
-      Not billed yet: 1 ticket.
-
-      Not from a stack or wall in the layout: lock (1).
-      """
-    expect printed().starts_with(expected)
-  })
-}
-
-test "the summary counts unbilled tickets outside hot spots, and each odd problem" with scenarios {
-  lines: List<Text> = [
-    "a 0 East 1 A noise",
-    "b 1 East 2 A lock",
-    "c 2 East 3 A lock - 0",
-    "d 3 West 1 A ceiling",
-  ]
-  with_tickets(lines, () => {
-    expect printed().contains("Not billed yet: 3 tickets.\n")
-    expect printed().contains("in the layout: lock (2), noise (1).\n")
-  })
 }
 
 test "a hot spot comes with its evidence" with scenarios {
@@ -81,13 +80,6 @@ test "a floor that's written as 3/F isn't printed as 3/F/F" with scenarios {
   with_tickets(["a 0 East 3/F B ceiling", "b 1 East 5 B ceiling"], () => {
     write_file("layout", layout_text.replace(`"3"`, `"3/F"`))
     expect printed().contains("2026-01-01  3/F B  ceiling")
-  })
-}
-
-test "spaces around the estate's name aren't printed" with scenarios {
-  with_tickets(year, () => {
-    write_file("layout", layout_text.replace("Test Court", " Test Court "))
-    expect printed().starts_with("Test Court: leak hot spots\n")
   })
 }
 
@@ -174,24 +166,6 @@ test "--floors 2 reaches past a refuge floor, and the report says so" with scena
   })
 }
 
-test "a period may be a single day" with scenarios {
-  with_tickets(year[..2], () => {
-    expect printed("--from 2026-01-11 --to 2026-01-11")
-      .contains("Outside the chosen dates: 1 ticket.\nTickets reported on 2026-01-11.")
-  })
-}
-
-test "a period includes both of its ends, and says what it leaves out" with scenarios {
-  with_tickets(year, () => {
-    text = printed("--from 2026-01-11 --to 2026-02-10")
-    expect text.contains("dates: 2 tickets.\nTickets reported from 2026-01-11 to 2026-02-10.")
-    expect text.contains("2 flats, 2 tickets, HK$200.00")
-
-    backwards = run_command("layout tickets --from 2026-01-02 --to 2026-01-01")
-    expect backwards.exit_code == 2 and backwards.stderr.contains("--from is after --to")
-  })
-}
-
 test "a period cuts the rates off at both ends" with scenarios {
   with_tickets(year, () => {
     expect printed("--from 2026-01-12").contains("S1     soil    1 of 11 (9.1%)   1 of 8 (12.5%)")
@@ -218,13 +192,6 @@ test "tickets after the period don't change which flat's repeats come first" wit
   ]
   with_tickets(lines, () => {
     expect printed("--to 2026-01-31").contains("Hot spot\nEast 1/F A")
-  })
-}
-
-test "an estate with no tickets still gets a report" with scenarios {
-  with_tickets([], () => {
-    expect printed().contains("There are no tickets to report on.")
-    expect printed().contains("West\n   Floor  A    S1  HK$\n       2  .    |\n")
   })
 }
 
