@@ -59,50 +59,6 @@ fn printed(options: Str = "") -> Text {
   ran.stdout
 }
 
-test "a hot spot comes with its evidence" with scenarios {
-  with_tickets(year, () => {
-    expected = """
-      #1 East, stack S1 (soil)
-         2 flats, 3 tickets, HK$1,200.50, from 2026-01-01 to 2026-01-21.
-         Flats with complaints: 2 of 11 (18.2%) on this stack, 1 of 8 (12.5%) on similar ones.
-         These tickets fit stack F1 (flush) just as well.
-
-         Ticket  Reported    Flat   Problem         HK$
-         a       2026-01-01  3/F B  ceiling    1,000.50
-         b       2026-01-11  5/F B  ceiling      200.00
-         c       2026-01-21  3/F B  ceiling  not billed
-      """
-    expect printed().contains(expected)
-  })
-}
-
-test "a floor that's written as 3/F isn't printed as 3/F/F" with scenarios {
-  with_tickets(["a 0 East 3/F B ceiling", "b 1 East 5 B ceiling"], () => {
-    write_file("layout", layout_text.replace(`"3"`, `"3/F"`))
-    expect printed().contains("2026-01-01  3/F B  ceiling")
-  })
-}
-
-test "every other stack and wall that fits is named" with scenarios {
-  with_tickets(year, () => {
-    write_file("layout", layout_text.replace(`"window", "damp"`, `"window", "ceiling"`))
-    expect printed().contains("fit stack F1 (flush) and wall North (facade) just as well.\n")
-  })
-}
-
-test "a hot spot may last one day, on a wall that has no others like it" with scenarios {
-  with_tickets(["a 0 East 1 A window", "b 0 East 2 A window"], () => {
-    expected = """
-      #1 East, wall North (facade)
-         2 flats, 2 tickets, HK$0.00, on 2026-01-01.
-         Flats with complaints: 2 of 17 (11.8%) on this wall, which is the only one of its kind.
-
-         Ticket
-      """
-    expect printed().contains(expected)
-  })
-}
-
 test "a repeat repair names the repair and the hot spot" with scenarios {
   with_tickets(year, () => {
     expected = """
@@ -146,23 +102,6 @@ test "every stack and wall has its rate" with scenarios {
       West   S1     soil     1 of 2 (50.0%)  2 of 17 (11.8%)   4.3x
       """
     expect printed().contains(expected)
-  })
-}
-
-test "the options set how close complaints have to be" with scenarios {
-  with_tickets(year, () => {
-    expect printed("--days 10").contains("#1 East")
-    expect not printed("--days 9").contains("#1 East")
-    expect not printed("--floors 0").contains("#1 East")
-    expect run_command("layout tickets --days -1").exit_code == 2
-  })
-}
-
-test "--floors 2 reaches past a refuge floor, and the report says so" with scenarios {
-  with_tickets(["a 0 East 6 A ceiling", "b 1 East 7 A ceiling"], () => {
-    expect printed().contains("not a diagnosis.\n\nNone found.")
-    text = printed("--floors 2 --days 1")
-    expect text.contains("at most 1 day and 2 floors apart") and text.contains("#1 East")
   })
 }
 
@@ -344,133 +283,6 @@ test "--repeat-days limits only the first call, and one bill gives a repeat a co
       The repeats cost HK$2,500.50, which is already in the totals above.
       """
     expect printed("--repeat-days 10").contains(expected)
-  })
-}
-
-test "a second call about a window doesn't move the hot spot to the wall" with scenarios {
-  rows: List<Text> = [
-    "R1,2026-03-01,T1,5,A,damp wall,,1000",
-    "R2,2026-03-02,T1,3,A,kitchen ceiling,,200",
-    "R3,2026-03-03,T1,6,A,window seepage,,30",
-    "R4,2026-03-04,T1,6,A,window seepage,,4",
-  ]
-  with_rows(rows[..each(3, 4)], () => {
-    expected = """
-      #1 T1, stack K1 (kitchen drain)
-         2 flats, 2 tickets, HK$1,200.00, from 2026-03-01 to 2026-03-02.
-         Flats with complaints: 2 of 10 (20.0%) on this stack, which is the only one of its kind.
-
-         Ticket  Reported    Flat   Problem               HK$
-         R1      2026-03-01  5/F A  damp wall        1,000.00
-         R2      2026-03-02  3/F A  kitchen ceiling    200.00
-
-      Repeat repairs
-      """
-    expect printed().contains(expected)
-  })
-}
-
-test "a shared ticket goes to more different complaints, not to more calls" with scenarios {
-  rows: List<Text> = [
-    "R1,2026-03-01,T1,5,A,damp wall,,1000",
-    "R2,2026-03-02,T1,3,A,kitchen ceiling,,200",
-    "R3,2026-03-03,T1,3,A,kitchen ceiling,,0",
-    "R4,2026-03-04,T1,3,A,kitchen ceiling,,0",
-    "R5,2026-03-05,T1,5,A,window seepage,,30",
-    "R6,2026-03-06,T1,6,A,window seepage,,4",
-  ]
-  with_rows(rows, () => {
-    expected = """
-      #1 T1, wall North (outside wall)
-         2 flats, 3 tickets, HK$1,034.00, from 2026-03-01 to 2026-03-06.
-         Flats with complaints: 2 of 10 (20.0%) on this wall, which is the only one of its kind.
-
-         Ticket  Reported    Flat   Problem              HK$
-         R1      2026-03-01  5/F A  damp wall       1,000.00
-         R5      2026-03-05  5/F A  window seepage     30.00
-         R6      2026-03-06  6/F A  window seepage      4.00
-
-      Repeat repairs
-      """
-    expect printed().contains(expected)
-  })
-}
-
-const two_drains_and_wall = """
-  \{
-    "estate": "Court",
-    "kinds": [
-      \{"name": "kitchen drain", "problems": ["kitchen ceiling", "damp wall"]},
-      \{"name": "outside wall", "problems": ["window seepage", "damp wall"]}
-    ],
-    "towers": [
-      \{
-        "name": "T1",
-        "floors": ["5", "6", "7", "8", "9"],
-        "flats": ["A", "B", "D"],
-        "stacks": [
-          \{"name": "K1", "kind": "kitchen drain", "flats": ["A", "D"]},
-          \{"name": "K2", "kind": "kitchen drain", "flats": ["B"]}
-        ],
-        "walls": [\{"name": "North", "kind": "outside wall", "flats": ["A", "B"]}]
-      }
-    ]
-  }
-  """
-
-test "a call after more than --days may join another group, and counts in its tie" with scenarios {
-  rows: List<Text> = [
-    "R1,2026-03-01,T1,9,D,kitchen ceiling,,",
-    "R2,2026-03-01,T1,8,D,kitchen ceiling,,",
-    "R3,2026-03-01,T1,7,A,damp wall,,",
-    "R4,2026-03-20,T1,7,A,window seepage,,",
-    "R5,2026-03-20,T1,6,B,damp wall,,9000",
-    "R6,2026-03-20,T1,5,B,kitchen ceiling,,",
-    "R7,2026-04-01,T1,7,A,damp wall,,",
-  ]
-  with_rows(rows, () => {
-    write_file("layout", two_drains_and_wall)
-    expected = """
-      #2 T1, wall North (outside wall)
-         2 flats, 3 tickets, HK$9,000.00, from 2026-03-20 to 2026-04-01.
-         Flats with complaints: 2 of 10 (20.0%) on this wall, which is the only one of its kind.
-
-         Ticket  Reported    Flat   Problem                HK$
-         R4      2026-03-20  7/F A  window seepage  not billed
-         R5      2026-03-20  6/F B  damp wall         9,000.00
-         R7      2026-04-01  7/F A  damp wall       not billed
-
-      Repeat repairs
-      """
-    expect printed().contains(expected)
-    expect printed("--to 2026-03-31").contains("#2 T1, stack K2")
-  })
-}
-
-test "a flat's repeated calls join its neighbors' complaints, and all are listed" with scenarios {
-  rows: List<Text> = [
-    "R1,2026-01-01,T1,3,A,kitchen ceiling,,100",
-    "R2,2026-01-25,T1,5,A,kitchen ceiling,,0",
-    "R3,2026-02-20,T1,5,A,kitchen ceiling,,0",
-    "R4,2026-03-18,T1,5,A,kitchen ceiling,,0",
-    "R5,2026-04-10,T1,6,A,kitchen ceiling,,200",
-  ]
-  with_rows(rows, () => {
-    expected = """
-      #1 T1, stack K1 (kitchen drain)
-         3 flats, 5 tickets, HK$300.00, from 2026-01-01 to 2026-04-10.
-         Flats with complaints: 3 of 10 (30.0%) on this stack, which is the only one of its kind.
-
-         Ticket  Reported    Flat   Problem             HK$
-         R1      2026-01-01  3/F A  kitchen ceiling  100.00
-         R2      2026-01-25  5/F A  kitchen ceiling    0.00
-         R3      2026-02-20  5/F A  kitchen ceiling    0.00
-         R4      2026-03-18  5/F A  kitchen ceiling    0.00
-         R5      2026-04-10  6/F A  kitchen ceiling  200.00
-
-      Repeat repairs
-      """
-    expect printed().contains(expected)
   })
 }
 

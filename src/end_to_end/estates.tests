@@ -15,3 +15,34 @@ pub const year = court_files([
   "d 40 West 1 A ceiling - 30",
   "e 50 East 1 C lock - 4",
 ])
+
+// The rows are written as in the files, without their headers.
+pub fn files_of(layout: Str, ticket_rows: [Text], work_rows: [Text] = []) -> Files {
+  Files {
+    layout,
+    tickets: tickets_header + ticket_rows.join("\n"),
+    works: works_header + work_rows.join("\n"),
+  }
+}
+
+// The layout of an estate whose only tower is T1. `fields` are the rest of that tower's.
+pub fn one_tower(fields: Str) -> Text {
+  """
+    \{
+      "estate": "Court",
+      "kinds": [
+        \{"name": "kitchen drain", "problems": ["kitchen ceiling", "damp wall"]},
+        \{"name": "outside wall", "problems": ["window seepage", "damp wall"]}
+      ],
+      "towers": [\{"name": "T1", {fields}}]
+    }
+    """
+}
+
+// One drain and one wall serve every flat, and a damp wall may come from either.
+pub const drain_and_wall = one_tower("""
+  "floors": ["1", "2", "3", "5", "6"],
+  "flats": ["A", "B"],
+  "stacks": [\{"name": "K1", "kind": "kitchen drain", "flats": ["A", "B"]}],
+  "walls": [\{"name": "North", "kind": "outside wall", "flats": ["A", "B"]}]
+  """)
