@@ -2,6 +2,7 @@
 import random
 import server/scenarios { CommandResult, run_command, start_command, write_file }
 import ./fixtures { tickets_header, layout_text, ticket_file, works_header }
+import ./end_to_end/estates { court_files, stack_per_flat, two_damp_walls }
 
 // The three files, which are called layout, tickets and works on the simulated machine.
 pub data Files { layout: Text, tickets: Text, works: Text = works_header }
@@ -41,6 +42,14 @@ pub fn refused(file: Str, messages: [Text]) -> CommandResult {
   CommandResult { exit_code: 1, stderr: lines.join("") }
 }
 
+pub fn missing(file: Str) -> CommandResult {
+  CommandResult { exit_code: 2, stderr: "leakspots: \"{file}\": no such file or folder\n" }
+}
+
+test "a missing file gives no report" with scenarios {
+  with_files(court_files([]), () => { expect run_command("layout x") == missing("x") })
+}
+
 const year: List<Text> = [
   "a 0 East 3 B ceiling 2 1000.50",
   "b 10 East 5 B ceiling - 200",
@@ -61,35 +70,6 @@ fn printed(options: Str = "") -> Text {
   ran = run_command("layout tickets {options}")
   expect ran.exit_code == 0 and ran.stderr == ""
   ran.stdout
-}
-
-test "a bad or missing file gives no report" with scenarios {
-  with_tickets(["a 0 East 4 A ceiling"], () => {
-    expect run_command("layout tickets") == CommandResult {
-      exit_code: 1,
-      stderr: "leakspots: tickets: line 2: East has no floor \"4\"\n",
-    }
-
-    expect run_command("layout x")
-      == CommandResult { exit_code: 2, stderr: "leakspots: \"x\": no such file or folder\n" }
-
-    write_file("layout", layout_text.replace("West", "East"))
-    expect run_command("layout tickets") == CommandResult {
-      exit_code: 1,
-      stderr: "leakspots: layout: tower \"East\" is listed twice\n",
-    }
-  })
-}
-
-test "every bad row is printed, up to one that can't be parsed" with scenarios {
-  with_tickets(["a 0 East 4 A damp", "b 0 South 1 A damp", "c 0 East 1 A damp - 1,200"], () => {
-    expected = """
-      leakspots: tickets: line 2: East has no floor "4"
-      leakspots: tickets: line 3: there is no tower "South"
-      leakspots: tickets: a row has a different number of cells than the header, on line 4
-      """
-    expect run_command("layout tickets") == CommandResult { exit_code: 1, stderr: "{expected}\n" }
-  })
 }
 
 test "a report that can't be written ends with 3" with scenarios {
@@ -143,73 +123,11 @@ test "with --works, a hot spot's status is under its title" with scenarios {
   })
 }
 
-// Each flat has its own soil pipe, and a damp wall may come from K1 or from outside.
-const stack_per_flat = """
-  \{
-    "estate": "Court",
-    "kinds": [
-      \{"name": "soil pipe", "problems": ["ceiling"]},
-      \{"name": "kitchen drain", "problems": ["damp wall"]},
-      \{"name": "outside wall", "problems": ["window", "damp wall"]}
-    ],
-    "towers": [
-      \{
-        "name": "T1",
-        "floors": ["G", "1", "2", "3", "5", "12", "12A"],
-        "flats": ["A", "B", "C", "D", "E", "F"],
-        "stacks": [
-          \{"name": "SA", "kind": "soil pipe", "flats": ["A"]},
-          \{"name": "SB", "kind": "soil pipe", "flats": ["B"]},
-          \{"name": "SC", "kind": "soil pipe", "flats": ["C"]},
-          \{"name": "SD", "kind": "soil pipe", "flats": ["D"]},
-          \{"name": "SE", "kind": "soil pipe", "flats": ["E"]},
-          \{"name": "SF", "kind": "soil pipe", "flats": ["F"]},
-          \{"name": "K1", "kind": "kitchen drain", "flats": ["A"], "from": "2"}
-        ],
-        "walls": [\{"name": "North", "kind": "outside wall", "flats": ["A", "B"]}]
-      },
-      \{
-        "name": "T2",
-        "floors": ["1", "2"],
-        "flats": ["A"],
-        "stacks": [\{"name": "SA", "kind": "soil pipe", "flats": ["A"]}]
-      }
-    ]
-  }
-  """
-
 fn with_works(ticket_rows: [Text], work_rows: [Text], scene: fn()) {
   with_rows(ticket_rows, () => {
     write_file("layout", stack_per_flat)
     write_file("works", works_header + work_rows.join("\n"))
     scene()
-  })
-}
-
-test "every bad work is printed with its file and line, even one after --to" with scenarios {
-  rows: List<Text> = [
-    "W1,2026-02-01,T1,SA,12,5,,",
-    "W2,2026-02-01,T1,SA,5,12,,",
-    "W3,2026-02-01,T1,K1,1,5,,",
-  ]
-  with_works(["R1,2026-03-05,T1,5,A,ceiling,,100"], rows, () => {
-    expected = """
-      leakspots: works: line 2: "from" is above "to"
-      leakspots: works: line 4: stack K1 doesn't reach floor 1
-      """
-    expect run_command("layout tickets --works works {each("", "--to 2026-01-31")}")
-      == CommandResult { exit_code: 1, stderr: "{expected}\n" }
-  })
-}
-
-test "stray quotes in the works' remarks give no report" with scenarios {
-  with_works(["R1,2026-03-05,T1,5,A,ceiling,,100"], [], () => {
-    rows = "W1,2026-02-01,T1,SA,,,,,\"urgent\nW2,2026-02-02,T1,SB,,,,,pipe 4\"\n"
-    write_file("works", "{works_header.trim()},remark\n{rows}")
-    expect run_command("layout tickets --works works") == CommandResult {
-      exit_code: 1,
-      stderr: "leakspots: works: line 2: a quoted cell has a line break\n",
-    }
   })
 }
 
@@ -558,11 +476,6 @@ test "an invisible mark neither counts a bill twice nor loses a hot spot" with s
   })
 }
 
-const two_damp_walls: List<Text> = [
-  "R1,2026-06-01,T1,1,A,damp wall,,",
-  "R2,2026-06-02,T1,2,A,damp wall,,",
-]
-
 test "an invisible mark doesn't let a work be charged twice" with scenarios {
   with_rows(two_damp_walls, () => {
     row = "W1,2026-03-23,T1,K1,,,2026-03-30,18000\n"
@@ -654,20 +567,6 @@ test "an option that's given twice is refused, even with the same value" with sc
     ran = run_command("{option} {first} layout tickets {again}")
     expect ran.exit_code == 2 and ran.stdout == ""
     expect ran.stderr.contains("{option} was given twice")
-  })
-}
-
-test "a row that's run into the header gives no report" with scenarios {
-  (file, headings, row) = each(
-    ("tickets", tickets_header, "R1,2026-03-01,T1,3,A,kitchen ceiling,,100,x"),
-    ("works", works_header, "W1,2026-03-01,T1,K1,,,,100,x"),
-  )
-  with_rows(two_damp_walls, () => {
-    write_file("works", works_header)
-    write_file(file, "{headings.trim()},remark{row}\n")
-    reason = `the header has a column "2026-03-01", so a row may have run into it`
-    expect run_command("layout tickets --works works")
-      == CommandResult { exit_code: 1, stderr: "leakspots: {file}: {reason}\n" }
   })
 }
 

@@ -46,3 +46,44 @@ pub const drain_and_wall = one_tower("""
   "stacks": [\{"name": "K1", "kind": "kitchen drain", "flats": ["A", "B"]}],
   "walls": [\{"name": "North", "kind": "outside wall", "flats": ["A", "B"]}]
   """)
+
+// Each flat has its own soil pipe, and a damp wall may come from K1 or from outside.
+pub const stack_per_flat = """
+  \{
+    "estate": "Court",
+    "kinds": [
+      \{"name": "soil pipe", "problems": ["ceiling"]},
+      \{"name": "kitchen drain", "problems": ["damp wall"]},
+      \{"name": "outside wall", "problems": ["window", "damp wall"]}
+    ],
+    "towers": [
+      \{
+        "name": "T1",
+        "floors": ["G", "1", "2", "3", "5", "12", "12A"],
+        "flats": ["A", "B", "C", "D", "E", "F"],
+        "stacks": [
+          \{"name": "SA", "kind": "soil pipe", "flats": ["A"]},
+          \{"name": "SB", "kind": "soil pipe", "flats": ["B"]},
+          \{"name": "SC", "kind": "soil pipe", "flats": ["C"]},
+          \{"name": "SD", "kind": "soil pipe", "flats": ["D"]},
+          \{"name": "SE", "kind": "soil pipe", "flats": ["E"]},
+          \{"name": "SF", "kind": "soil pipe", "flats": ["F"]},
+          \{"name": "K1", "kind": "kitchen drain", "flats": ["A"], "from": "2"}
+        ],
+        "walls": [\{"name": "North", "kind": "outside wall", "flats": ["A", "B"]}]
+      },
+      \{
+        "name": "T2",
+        "floors": ["1", "2"],
+        "flats": ["A"],
+        "stacks": [\{"name": "SA", "kind": "soil pipe", "flats": ["A"]}]
+      }
+    ]
+  }
+  """
+
+// On `drain_and_wall`, these make a hot spot on the drain that fits the wall just as well.
+pub const two_damp_walls: List<Text> = [
+  "R1,2026-06-01,T1,1,A,damp wall,,",
+  "R2,2026-06-02,T1,2,A,damp wall,,",
+]
