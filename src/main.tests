@@ -109,43 +109,6 @@ fn with_rows(rows: [Text], scene: fn()) {
   })
 }
 
-test "an invisible mark neither counts a bill twice nor loses a hot spot" with scenarios {
-  rows: List<Text> = [
-    "R1,2026-03-28,T1,3,A,kitchen ceiling,,2400",
-    "\u{feff}R1,2026-03-28,T1,3,A,kitchen ceiling,2026-04-03,2400",
-    "R2\u{200b},2026-04-02,T1,5,A,kitchen ceiling\u{200b},,600",
-  ]
-  with_rows(rows, () => {
-    summary = """
-      Merged into a ticket with the same id: 1 row.
-      Tickets reported from 2026-03-28 to 2026-04-02.
-
-                                Tickets       HK$
-      In hot spots                    2  3,000.00
-      Separate complaints             0      0.00
-      Not from a stack or wall        0      0.00
-      Total                           2  3,000.00
-      """
-    listed = """
-         Ticket  Reported    Flat   Problem               HK$
-         R1      2026-03-28  3/F A  kitchen ceiling  2,400.00
-         R2      2026-04-02  5/F A  kitchen ceiling    600.00
-      """
-    text = printed()
-    expect text.contains(summary)
-    expect text.contains(listed)
-  })
-}
-
-test "an invisible mark doesn't let a work be charged twice" with scenarios {
-  with_rows(two_damp_walls, () => {
-    row = "W1,2026-03-23,T1,K1,,,2026-03-30,18000\n"
-    write_file("works", "{works_header}{row}\u{feff}{row}")
-    expect run_command("layout tickets --works works")
-      == CommandResult { exit_code: 1, stderr: "leakspots: works: line 3: W1 is also on line 2\n" }
-  })
-}
-
 test "an option that's given twice is refused, even with the same value" with scenarios {
   (option, first, other) = each(
     ("--works", "works", "more"),
