@@ -54,6 +54,148 @@ test "--floors 2 reaches past a refuge floor, and the report says so" with scena
   expect text.contains("at most 1 day and 2 floors apart") and text.contains("#1 East")
 }
 
+const refuge_floor = one_tower("""
+  "floors": ["1", "2", "3", "R", "5", "6"],
+  "flats": ["A", "B"],
+  "flats_on": \{"R": []},
+  "stacks": [\{"name": "K1", "kind": "kitchen drain", "flats": ["A", "B"]}],
+  "walls": [\{"name": "North", "kind": "outside wall", "flats": ["A", "B"]}]
+  """)
+
+test "a link reaches to the last of --floors and of --days, and no further" with scenarios {
+  rows: List<Text> = [
+    "R1,2026-03-01,T1,3,A,kitchen ceiling,,100",
+    "R2,2026-03-08,T1,5,A,kitchen ceiling,,200",
+    "R3,2026-03-16,T1,6,A,kitchen ceiling,,400",
+    "R4,2026-06-01,T1,2,B,kitchen ceiling,,10",
+    "R5,2026-06-01,T1,5,B,kitchen ceiling,,20",
+  ]
+  expected = """
+    Court: leak hot spots
+    =====================
+    Tickets reported from 2026-03-01 to 2026-06-01.
+
+                              Tickets     HK$
+    In hot spots                    2  300.00
+    Separate complaints             3  430.00
+    Not from a stack or wall        0    0.00
+    Total                           5  730.00
+
+    Hot spots
+    =========
+    Complaints on one stack or wall are linked if at most 7 days and 2 floors apart.
+    A hot spot needs two flats or more. It's a place to inspect, not a diagnosis.
+
+    #1 T1, stack K1 (kitchen drain)
+       2 flats, 2 tickets, HK$300.00, from 2026-03-01 to 2026-03-08.
+       Flats with complaints: 5 of 10 (50.0%) on this stack, which is the only one of its kind.
+
+       Ticket  Reported    Flat   Problem             HK$
+       R1      2026-03-01  3/F A  kitchen ceiling  100.00
+       R2      2026-03-08  5/F A  kitchen ceiling  200.00
+
+    Repeat repairs
+    ==============
+    The same problem in the same flat, within 365 days after a repair.
+
+    None found.
+
+    Stacks and walls
+    ================
+    Flats with a complaint that each may have caused, beside the others of its kind.
+
+    Tower  Name   Kind                     Flats  Similar  Ratio
+    T1     K1     kitchen drain  5 of 10 (50.0%)        -      -
+    T1     North  outside wall    0 of 10 (0.0%)        -      -
+
+    Towers
+    ======
+    Under a flat:           its number of tickets, . for none, blank if there's no such flat
+    Under a stack or wall:  #1 where hot spot 1 is, and otherwise | for a stack and : for a wall
+    Under HK$:              what the floor's tickets cost
+
+    T1
+       Floor  A  B    K1  North     HK$
+           6  1  .    |   :      400.00
+           5  1  1    #1  :      220.00
+           R          |   :
+           3  1  .    #1  :      100.00
+           2  .  1    |   :       10.00
+           1  .  .    |   :
+    """
+  expect files_of(refuge_floor, rows).printed("--floors 2 --days 7") == "{expected}\n"
+}
+
+const no_top_flat_b = one_tower("""
+  "floors": ["1", "2", "3", "5", "6"],
+  "flats": ["A", "B", "C"],
+  "flats_on": \{"6": ["A", "C"]},
+  "stacks": [\{"name": "K1", "kind": "kitchen drain", "flats": ["A", "B"]}],
+  "walls": [\{"name": "North", "kind": "outside wall", "flats": ["A", "B", "C"]}]
+  """)
+
+test "a wall links only neighbors along it, even where a flat is missing" with scenarios {
+  rows: List<Text> = [
+    "R1,2026-03-01,T1,6,A,window seepage,,100",
+    "R2,2026-03-02,T1,6,C,window seepage,,200",
+    "R3,2026-03-03,T1,1,B,window seepage,,400",
+    "R4,2026-03-04,T1,2,C,window seepage,,800",
+  ]
+  expected = """
+    Court: leak hot spots
+    =====================
+    Tickets reported from 2026-03-01 to 2026-03-04.
+
+                              Tickets       HK$
+    In hot spots                    2  1,200.00
+    Separate complaints             2    300.00
+    Not from a stack or wall        0      0.00
+    Total                           4  1,500.00
+
+    Hot spots
+    =========
+    Complaints on one stack or wall are linked if at most 30 days and 1 floor apart.
+    A hot spot needs two flats or more. It's a place to inspect, not a diagnosis.
+
+    #1 T1, wall North (outside wall)
+       2 flats, 2 tickets, HK$1,200.00, from 2026-03-03 to 2026-03-04.
+       Flats with complaints: 4 of 14 (28.6%) on this wall, which is the only one of its kind.
+
+       Ticket  Reported    Flat   Problem            HK$
+       R3      2026-03-03  1/F B  window seepage  400.00
+       R4      2026-03-04  2/F C  window seepage  800.00
+
+    Repeat repairs
+    ==============
+    The same problem in the same flat, within 365 days after a repair.
+
+    None found.
+
+    Stacks and walls
+    ================
+    Flats with a complaint that each may have caused, beside the others of its kind.
+
+    Tower  Name   Kind                     Flats  Similar  Ratio
+    T1     K1     kitchen drain    0 of 9 (0.0%)        -      -
+    T1     North  outside wall   4 of 14 (28.6%)        -      -
+
+    Towers
+    ======
+    Under a flat:           its number of tickets, . for none, blank if there's no such flat
+    Under a stack or wall:  #1 where hot spot 1 is, and otherwise | for a stack and : for a wall
+    Under HK$:              what the floor's tickets cost
+
+    T1
+       Floor  A  B  C    K1  North     HK$
+           6  1     1    |   :      300.00
+           5  .  .  .    |   :
+           3  .  .  .    |   :
+           2  .  .  1    |   #1     800.00
+           1  .  1  .    |   #1     400.00
+    """
+  expect files_of(no_top_flat_b, rows).printed() == "{expected}\n"
+}
+
 test "a flat's repeated calls join its neighbors' complaints, and all are listed" with scenarios {
   rows: List<Text> = [
     "R1,2026-01-01,T1,3,A,kitchen ceiling,,100",

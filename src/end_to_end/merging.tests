@@ -105,6 +105,69 @@ test "a repair date and a cost may come from different rows" with scenarios {
   expect text.contains(repeated)
 }
 
+test "a merged id has the spelling that sorts first" with scenarios {
+  rows: List<Text> = [
+    "r1,2026-03-28,T1,3,A,kitchen ceiling,,",
+    "R2,2026-03-30,T1,5,A,kitchen ceiling,,",
+    "R1,2026-03-28,T1,3,A,kitchen ceiling,2026-04-03,2400",
+    "r2,2026-03-30,T1,5,A,kitchen ceiling,2026-04-04,600",
+  ]
+  expected = """
+    Court: leak hot spots
+    =====================
+    Merged into a ticket with the same id: 2 rows.
+    Tickets reported from 2026-03-28 to 2026-03-30.
+
+                              Tickets       HK$
+    In hot spots                    2  3,000.00
+    Separate complaints             0      0.00
+    Not from a stack or wall        0      0.00
+    Total                           2  3,000.00
+
+    Hot spots
+    =========
+    Complaints on one stack or wall are linked if at most 30 days and 1 floor apart.
+    A hot spot needs two flats or more. It's a place to inspect, not a diagnosis.
+
+    #1 T1, stack K1 (kitchen drain)
+       2 flats, 2 tickets, HK$3,000.00, from 2026-03-28 to 2026-03-30.
+       Flats with complaints: 2 of 10 (20.0%) on this stack, which is the only one of its kind.
+
+       Ticket  Reported    Flat   Problem               HK$
+       R1      2026-03-28  3/F A  kitchen ceiling  2,400.00
+       R2      2026-03-30  5/F A  kitchen ceiling    600.00
+
+    Repeat repairs
+    ==============
+    The same problem in the same flat, within 365 days after a repair.
+
+    None found.
+
+    Stacks and walls
+    ================
+    Flats with a complaint that each may have caused, beside the others of its kind.
+
+    Tower  Name   Kind                     Flats  Similar  Ratio
+    T1     K1     kitchen drain  2 of 10 (20.0%)        -      -
+    T1     North  outside wall    0 of 10 (0.0%)        -      -
+
+    Towers
+    ======
+    Under a flat:           its number of tickets, . for none, blank if there's no such flat
+    Under a stack or wall:  #1 where hot spot 1 is, and otherwise | for a stack and : for a wall
+    Under HK$:              what the floor's tickets cost
+
+    T1
+       Floor  A  B    K1  North       HK$
+           6  .  .    |   :
+           5  1  .    #1  :        600.00
+           3  1  .    #1  :      2,400.00
+           2  .  .    |   :
+           1  .  .    |   :
+    """
+  expect files_of(drain_and_wall, rows).printed() == "{expected}\n"
+}
+
 test "merged rows are counted over the whole file, whatever the period" with scenarios {
   rows: List<Text> = [
     "R1,2026-01-28,T1,3,A,kitchen ceiling,,",
@@ -186,6 +249,16 @@ test "one id in two flats gives no report" with scenarios {
   rows = march_rows + ["R1,2026-03-02,T1,3,B,kitchen ceiling,2026-03-06,1200"]
   expect files_of(drain_and_wall, rows).run()
     == refused("tickets", [`line 4: R1 is also on line 2, with a different "flat"`])
+}
+
+test "two different costs are refused, naming the lines that gave them" with scenarios {
+  rows: List<Text> = [
+    "R1,2026-03-28,T1,3,A,kitchen ceiling,,",
+    "R1,2026-03-28,T1,3,A,kitchen ceiling,,0",
+    "R1,2026-03-28,T1,3,A,kitchen ceiling,2026-04-03,2400",
+  ]
+  expect files_of(drain_and_wall, rows).run()
+    == refused("tickets", [`line 4: R1 is also on line 3, with a different "cost"`])
 }
 
 test "a ticket's later row is still checked on its own" with scenarios {
