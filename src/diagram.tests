@@ -1,6 +1,5 @@
 import ./findings { Criteria }
-import ./fixtures { court, tickets_of }
-import ./grouping { Reach }
+import ./fixtures { court, tickets_of, usual_reach }
 
 fn drawn(tower: Size, more: [Text] = []) -> Text {
   list = tickets_of(
@@ -14,7 +13,7 @@ fn drawn(tower: Size, more: [Text] = []) -> Text {
       "g 0 West 1 A ceiling - 40",
     ]
   )
-  criteria = Criteria { reach: Reach { days: 30, floors: 1 }, repeat_days: 365 }
+  criteria = Criteria { reach: usual_reach, repeat_days: 365 }
   draw(court(), tower, findings.analyze(court(), list, criteria)).trim_end()
 }
 

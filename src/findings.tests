@@ -1,6 +1,7 @@
 // These tests take drawn estates from their two files to the findings.
 import random
 import ./drawn { analyzed, draw_floor_names, draw_rules }
+import ./excerpts { rows_under }
 import ./fixtures { ids }
 import ./model { Model, Relapse, Rules }
 import ./report
@@ -122,14 +123,11 @@ test "the report prints the model's calls and cost for each repeat, and their su
   (built, found, plain) = drawn_case(seed)
   text = report.render(built, found)
   relapses = plain.relapses()
-  (_, some(rest)) = text.cut_text("  Hot spot\n") else {
-    expect relapses.is_empty()
-    return
-  }
 
   // Seven words come before those cells, and one after them.
-  rows = rest.cut_text("\n\n").0.lines().map(line => line.words().list())
+  rows = rows_under("Hot spot", text).map(row => row.words().map(word => "{word}"))
   expect rows.map(words => words[7..words.size - 1].join(" ")) == relapses.map(modeled_cells)
+  if relapses.is_empty() { return }
 
   total = relapses.sum(relapse => model.dollars(relapse.covered))
   expect text.contains("The repeats cost HK${total.with_commas()}.00,")

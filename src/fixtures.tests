@@ -1,6 +1,7 @@
 // A small estate that the tests share.
 import time { Date }
 import ./estate { Estate }
+import ./grouping { Reach }
 import ./layout
 import ./tickets { Ticket }
 import ./works { Work }
@@ -41,6 +42,24 @@ pub const layout_text = """
 pub fn court() -> Estate {
   layout.parse(layout_text) catch _ { panic("the layout is valid") }
 }
+
+const layout_fields: List<Text> = [
+  "estate", "kinds", "name", "problems", "towers", "floors", "flats", "flats_on", "stacks", "walls",
+  "kind", "from", "to",
+]
+
+// Changes each name in a layout, including the floors that are keys under `flats_on`.
+pub fn map_layout_names(text: Str, change: fn(Str) -> Text) -> Text {
+  // Every second piece is a string.
+  var pieces = text.split('"').map(piece => "{piece}")
+  for at in 1..pieces.size by 2 {
+    if not layout_fields.has(pieces[at]) { pieces[at] = change(pieces[at]) }
+  }
+
+  pieces.join(`"`)
+}
+
+pub const usual_reach = Reach { days: 30, floors: 1 }
 
 pub fn date(text: Str) -> Date { Date.read(text) else panic("that's a date") }
 

@@ -1,9 +1,9 @@
-import ./fixtures { court, ids, tickets_of }
+import ./fixtures { court, ids, tickets_of, usual_reach }
 
-fn grouped(name: Str, lines: [Text], floors: Size = 1) -> Text {
+fn grouped(name: Str, lines: [Text], reach: Reach = usual_reach) -> Text {
   built = court()
   source = built.sources.first_where(each => each.name == name) else panic("East has it")
-  linked_groups(source, tickets_of(lines), Reach { days: 30, floors }).map(ids).join(" | ")
+  linked_groups(source, tickets_of(lines), reach).map(ids).join(" | ")
 }
 
 test "floors 3 and 5 are neighbors when there's no 4" {
@@ -14,7 +14,7 @@ test "floors 3 and 5 are neighbors when there's no 4" {
 test "floors 6 and 7 aren't neighbors when a refuge floor is between them" {
   lines: List<Text> = ["a 0 East 6 A ceiling", "b 1 East 7 A ceiling"]
   expect grouped("S1", lines) == "a | b"
-  expect grouped("S1", lines, floors: 2) == "a b"
+  expect grouped("S1", lines, Reach { ..usual_reach, floors: 2 }) == "a b"
 }
 
 test "the last day of the reach counts, and the next doesn't" {

@@ -1,8 +1,6 @@
-import ./fixtures { court, ids, tickets_of }
+import ./fixtures { court, ids, tickets_of, usual_reach }
 
-const usual = Reach { days: 30, floors: 1 }
-
-fn found(lines: [Text], reach: Reach = usual) -> List<Text> {
+fn found(lines: [Text], reach: Reach = usual_reach) -> List<Text> {
   built = court()
   find(built, tickets_of(lines), reach)
     .map(spot => "{built.sources[spot.source].name}: {ids(spot.tickets)}")
@@ -49,14 +47,14 @@ test "a group falls apart if it loses the ticket that held it together" {
 
 test "a tie goes to the first in the layout, and the other is named too" {
   list = tickets_of(["a 0 East 2 B ceiling", "b 0 East 3 B ceiling"])
-  [spot] = find(court(), list, usual) else panic("one hot spot")
-  expect spot.source == 0 and spot.other_sources(court(), usual) == [2]
+  [spot] = find(court(), list, usual_reach) else panic("one hot spot")
+  expect spot.source == 0 and spot.other_sources(court(), usual_reach) == [2]
 }
 
 test "a wall isn't named too if the flats are apart along it" {
   list = tickets_of(["a 0 East 2 B damp", "b 0 East 2 C damp"])
-  [spot] = find(court(), list, usual) else panic("one hot spot")
-  expect spot.source == 2 and spot.other_sources(court(), usual) == []
+  [spot] = find(court(), list, usual_reach) else panic("one hot spot")
+  expect spot.source == 2 and spot.other_sources(court(), usual_reach) == []
 }
 
 // The rest is a slow model of East, which shares nothing with the program.

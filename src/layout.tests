@@ -1,5 +1,5 @@
 import ./estate { Flat }
-import ./fixtures { court, layout_text }
+import ./fixtures { court, layout_text, map_layout_names }
 
 test "floors are numbered by their physical order" {
   floors = court().towers[0].floors
@@ -23,13 +23,7 @@ test "only flats that exist are counted as served" {
 }
 
 test "spaces around a name make no difference, wherever it is in the layout" {
-  // Every second piece is a string. It's a name unless a colon makes it a key.
-  var pieces = layout_text.split('"').map(piece => "{piece}")
-  for at in 1..pieces.size by 2 {
-    if not pieces[at + 1].starts_with(":") { pieces[at] = " {pieces[at]}\u{3000}" }
-  }
-
-  expect parse(pieces.join(`"`)) == court()
+  expect parse(map_layout_names(layout_text, name => " {name}\u{3000}")) == court()
 }
 
 test "a flat's address has its floor's name, and then /F just once" {

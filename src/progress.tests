@@ -1,6 +1,7 @@
 // These tests take drawn estates and works from their three files to the printed report.
 import random { Rng }
 import ./drawn { analyzed, draw_floor_names, draw_rules }
+import ./excerpts { rows_under, statuses_in }
 import ./fixtures { day }
 import ./model { Model }
 import ./report
@@ -36,12 +37,6 @@ fn Case.printed(self) -> Text {
   report.render(built, found, assess(found, recorded, @plain.quiet_days))
 }
 
-// The rows of the table whose last column has this title, with single spaces.
-fn rows_under(title: Str, text: Str) -> List<Text> {
-  (_, some(rest)) = text.cut_text("  {title}\n") else return []
-  rest.cut_text("\n\n").0.lines().map(line => line.words().list().join(" "))
-}
-
 fn numbered(ranks: [Int]) -> Text {
   if ranks.is_empty() { "-" } else { "#" + ranks.map(rank => "{rank}").join(",#") }
 }
@@ -67,8 +62,7 @@ fn Case.job_row(self, job: Job) -> Text {
 test "the printed statuses and action list are those of the model" (seed: u32) {
   case = case_from(seed)
   (plain, text) = (case.plain, case.printed())
-  expect text.lines().filter_map(line => line.strip_prefix("   Status: ")).join(" ")
-    == plain.spots.map(spot => "{plain.status(spot)}.").join(" ")
+  expect statuses_in(text) == plain.spots.map(spot => plain.status(spot)).join(", ")
   expect rows_under("See", text) == plain.tasks().map(task => case.task_row(task))
   expect plain.spots.is_empty() or text.contains("counted to {day(plain.today())}.\n")
 }

@@ -1,4 +1,4 @@
-import ./fixtures { court, ids, tickets_of }
+import ./fixtures { court, ids, tickets_of, usual_reach }
 
 test "a stack is compared with the others of its kind, in every tower" {
   list = tickets_of([
@@ -28,7 +28,7 @@ test "calling again changes no rate" (days: List<u8>) {
 
 fn ranked(lines: [Text]) -> List<Text> {
   list = tickets_of(lines)
-  var spots = hot_spots.find(court(), list, grouping.Reach { days: 30, floors: 1 })
+  var spots = hot_spots.find(court(), list, usual_reach)
   rank(edit spots, compare(court(), list))
   spots.map(spot => ids(spot.tickets))
 }
@@ -61,7 +61,7 @@ fn first_of(on_s1: Comparison, on_s2: Comparison) -> Text {
     "c 0 East 1 C backflow",
     "d 0 East 2 C backflow",
   ])
-  var spots = hot_spots.find(court(), list, grouping.Reach { days: 30, floors: 1 })
+  var spots = hot_spots.find(court(), list, usual_reach)
   rank(edit spots, [on_s1, on_s2])
   court().sources[spots[0].source].name
 }

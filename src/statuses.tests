@@ -1,12 +1,10 @@
-import ./fixtures { court, day, tickets_of, works_of }
-import ./grouping { Reach }
+import ./fixtures { court, day, tickets_of, usual_reach, works_of }
 
 const two_flats: List<Text> = ["a 10 East 3 A backflow", "b 12 East 5 A backflow"]
 
 // The tickets make one hot spot on S1. It's quiet after 5 days, and a work has to hold for 10.
 fn status(calls: [Text], done: [Text], today: Int = 15) -> Status {
-  [spot] = hot_spots.find(court(), tickets_of(calls), Reach { days: 30, floors: 1 })
-    else panic("one hot spot")
+  [spot] = hot_spots.find(court(), tickets_of(calls), usual_reach) else panic("one hot spot")
   timing = Timing { repeat_days: 10, quiet_days: 5, counted_to: day(today) }
   standing_of(spot, works_of(done), timing).status
 }

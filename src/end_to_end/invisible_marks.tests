@@ -1,7 +1,7 @@
 // Invisible marks in the ids and names of all three files.
 import random { Rng }
 import server/scenarios
-import ../fixtures { layout_text, tickets_header, works_header }
+import ../fixtures { layout_text, map_layout_names, tickets_header, works_header }
 import ../main { Files, refused }
 import ../sketches { plain_floors }
 import ./estates { drain_and_wall, files_of, two_damp_walls }
@@ -73,18 +73,6 @@ fn marked(edit rng: Rng, name: Str) -> Text {
   pieces.join("")
 }
 
-fn marked_layout(edit rng: Rng, text: Str) -> Text {
-  // Every second piece is a string. A key is only a name if it's a floor, under `flats_on`.
-  var pieces = text.split('"').map(piece => "{piece}")
-  for at in 1..pieces.size by 2 {
-    if not pieces[at + 1].starts_with(":") or plain_floors.has(pieces[at]) {
-      pieces[at] = marked(edit rng, pieces[at])
-    }
-  }
-
-  pieces.join(`"`)
-}
-
 // The tickets and the works have their ids and names in the same columns.
 fn marked_rows(edit rng: Rng, text: Str) -> Text {
   var rows = ""
@@ -99,7 +87,7 @@ fn marked_rows(edit rng: Rng, text: Str) -> Text {
 
 fn Files.with_marks(self, edit rng: Rng) -> Files {
   Files {
-    layout: marked_layout(edit rng, @layout),
+    layout: map_layout_names(@layout, name => marked(edit rng, name)),
     tickets: marked_rows(edit rng, @tickets),
     works: marked_rows(edit rng, @works),
   }

@@ -1,13 +1,9 @@
 // The statuses, the action list and the section on shared works. Where two tests use the same
 // files, one reads the works' section and the other the action list.
 import server/scenarios
+import ../excerpts { statuses_in }
 import ../main { missing }
 import ./estates { drain_and_wall, files_of, stack_per_flat, two_damp_walls, year }
-
-// The status under each hot spot's title, in the order of their ranks.
-fn statuses_in(text: Str) -> Text {
-  text.lines().filter_map(line => line.strip_prefix("   Status: ")?.strip_suffix(".")).join(", ")
-}
 
 test "with --works, a hot spot's status is under its title" with scenarios {
   expect year.printed("--works works").contains("(soil)\n   Status: open.\n   2 flats, 3 tickets")
