@@ -1,4 +1,4 @@
-// Everything that the report says, before it's put into words.
+// What the tickets show, before it's put into words: the hot spots, totals, rates and repeats.
 part proofs/findings
 
 import time { Date }
@@ -116,7 +116,7 @@ pub fn analyze(built: Estate, history: [Ticket], criteria: Criteria) -> Findings
     criteria,
     outside_period: history.size - by_date.size,
     tickets: by_date,
-    other_fits: spots.map(spot => spot.other_sources(built, criteria.reach)),
+    other_fits: spots.map(spot => spot.other_fits(built, criteria.reach)),
     spots,
     ranks_by_id,
     separate,

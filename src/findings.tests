@@ -160,9 +160,7 @@ test "drawn estates often have close ranks, other fits, repeats and further call
       close_ranks += 1
     }
 
-    if spots.any(spot => spot.other_sources(built, found.criteria.reach).size > 0) {
-      other_fits += 1
-    }
+    if spots.any(spot => spot.other_fits(built, found.criteria.reach).size > 0) { other_fits += 1 }
 
     if not found.repeats.is_empty() { repeated += 1 }
     if plain.relapses().any(relapse => relapse.covered.size > 1) { called_again += 1 }

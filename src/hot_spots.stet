@@ -230,7 +230,7 @@ fn enqueue(edit waiting: Heap<HotSpot>, take spots: List<HotSpot>) {
 
 // The other stacks and walls that would link all of the same tickets. The tickets can't tell them
 // apart, so they need inspecting too.
-pub fn HotSpot.other_sources(self, built: Estate, reach: Reach) -> List<Size> {
+pub fn HotSpot.other_fits(self, built: Estate, reach: Reach) -> List<Size> {
   var others = List<Size>()
   for index, source in built.sources {
     if index != @source

@@ -48,13 +48,13 @@ test "a group falls apart if it loses the ticket that held it together" {
 test "a tie goes to the first in the layout, and the other is named too" {
   list = tickets_of(["a 0 East 2 B ceiling", "b 0 East 3 B ceiling"])
   [spot] = find(court(), list, usual_reach) else panic("one hot spot")
-  expect spot.source == 0 and spot.other_sources(court(), usual_reach) == [2]
+  expect spot.source == 0 and spot.other_fits(court(), usual_reach) == [2]
 }
 
 test "a wall isn't named too if the flats are apart along it" {
   list = tickets_of(["a 0 East 2 B damp", "b 0 East 2 C damp"])
   [spot] = find(court(), list, usual_reach) else panic("one hot spot")
-  expect spot.source == 2 and spot.other_sources(court(), usual_reach) == []
+  expect spot.source == 2 and spot.other_fits(court(), usual_reach) == []
 }
 
 // The rest is a slow model of East, which shares nothing with the program.
