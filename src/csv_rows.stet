@@ -1,7 +1,8 @@
 // How the office's CSV files are read: their columns, and the names and dates in their cells.
 import csv
 import time { Date }
-import ./estate { Estate, Tower, clean_name, name_key, without_marks }
+import ./estate { Estate, Tower }
+import ./naming { clean_name, is_name, name_key, without_marks }
 
 pub data BadRow { reason: Text }
 
@@ -61,7 +62,7 @@ pub fn without_marks_before_quotes(text: Str) -> Text { text.replace("\n\u{feff}
 pub fn is_blank_row(cells: [Text]) -> Bool { cells.all(cell => without_marks(cell).is_blank()) }
 
 pub fn read_name(column: Str, cell: Str) -> Text {
-  if not estate.is_name(cell) {
+  if not is_name(cell) {
     fail BadRow { reason: "{column} can't be blank or have control characters" }
   }
 

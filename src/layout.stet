@@ -1,6 +1,7 @@
 // Reads the layout file, and checks that everything in it refers to something that exists.
 import json { Json }
-import ./estate { Estate, Form, Name, Names, Source, Tower, clean_name, name_key, without_marks }
+import ./estate { Estate, Form, Source, Tower }
+import ./naming { Name, Names, clean_name, name_key, without_marks }
 
 pub data LayoutError { message: Text }
 

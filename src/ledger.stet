@@ -1,6 +1,6 @@
 // Merges the rows that have the same id into one ticket.
 import ./csv_rows { BadRow }
-import ./estate { name_key }
+import ./naming { name_key }
 import ./tickets { Hkd, Ticket }
 
 // The lines are those of the rows that first gave the ticket's repair date and its cost.

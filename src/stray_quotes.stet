@@ -6,7 +6,7 @@ import ./estate { Estate }
 // A ticket has eight columns, so a line with fewer cells is taken for a remark.
 const min_cells = 8
 
-// `headings` are those of the tickets' file, each as its `estate.name_key`.
+// `headings` are those of the tickets' file, each as its `name_key`.
 pub fn hide_a_ticket(row: [Text], headings: [Text], built: Estate) -> Bool {
   row.any(cell => {
     is_between_ditto_marks(cell)

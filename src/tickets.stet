@@ -2,8 +2,9 @@
 import csv
 import time { Date }
 import ./csv_rows { BadRow, Header, MissingColumns, read_date, read_name }
-import ./estate { Estate, Flat, name_key }
+import ./estate { Estate, Flat }
 import ./ledger { Ledger }
+import ./naming { name_key }
 import ./stray_quotes
 
 pub type Hkd = Decimal(2)

@@ -2,7 +2,8 @@
 import csv
 import time { Date }
 import ./csv_rows { BadRow, Header, MissingColumns, read_date, read_name }
-import ./estate { Estate, Source, Tower, name_key }
+import ./estate { Estate, Source, Tower }
+import ./naming { name_key }
 import ./tickets { Cost, Hkd, read_cost }
 
 pub data Work {
