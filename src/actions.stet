@@ -1,8 +1,9 @@
 // The action list, which has a row for each stack or wall that has hot spots.
 import time { Date }
 import ./hot_spots { HotSpot }
+import ./money { Hkd }
 import ./statuses { Standing, Status }
-import ./tickets { Hkd, total_cost }
+import ./tickets { total_cost }
 
 // `ranks`, `flats_waiting` and `last_call` cover only the hot spots that have this `status`.
 pub data Action {

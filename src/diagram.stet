@@ -2,7 +2,8 @@
 import unicode { Align }
 import ./estate { Estate, Form, Source, Tower }
 import ./findings { Findings }
-import ./tickets { Ticket, money, total_cost }
+import ./money { money }
+import ./tickets { Ticket, total_cost }
 
 pub const legend = """
   Under a flat:           its number of tickets, . for none, blank if there's no such flat

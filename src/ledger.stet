@@ -1,7 +1,8 @@
 // Merges the rows that have the same id into one ticket.
 import ./csv_rows { BadRow }
+import ./money { Hkd }
 import ./naming { name_key }
-import ./tickets { Hkd, Ticket }
+import ./tickets { Ticket }
 
 // The lines are those of the rows that first gave the ticket's repair date and its cost.
 data Entry { ticket: Ticket, repaired_line: Int, cost_line: Int }

@@ -4,11 +4,12 @@ import ./actions { Action }
 import ./diagram
 import ./estate { Estate, Source }
 import ./findings { Findings }
+import ./money { money }
 import ./progress { Comeback, Outcome, Progress }
 import ./rates { Comparison, Rate }
 import ./repeats { Repeat }
 import ./statuses { Status }
-import ./tickets { Ticket, money, total_cost }
+import ./tickets { Ticket, total_cost }
 
 pub fn render(
   built: Estate,

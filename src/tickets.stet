@@ -4,11 +4,9 @@ import time { Date }
 import ./csv_rows { BadRow, Header, MissingColumns, read_date, read_name }
 import ./estate { Estate, Flat }
 import ./ledger { Ledger }
+import ./money { Cost, Hkd }
 import ./naming { name_key }
 import ./stray_quotes
-
-pub type Hkd = Decimal(2)
-pub type Cost = Hkd where it >= 0
 
 pub data Ticket {
   id: Text,
@@ -31,8 +29,6 @@ pub fn total_cost(tickets: [Ticket]) -> Hkd {
 
   tickets.sum(ticket => ticket.billed())
 }
-
-pub fn money(amount: Hkd) -> Text { amount.text().with_commas() }
 
 // In order of date, and with no id twice. The hot spots are only right for such a list.
 pub spec fn are_in_order(list: [Ticket]) -> Bool {

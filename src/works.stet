@@ -3,8 +3,9 @@ import csv
 import time { Date }
 import ./csv_rows { BadRow, Header, MissingColumns, read_date, read_name }
 import ./estate { Estate, Source, Tower }
+import ./money { Cost, Hkd }
 import ./naming { name_key }
-import ./tickets { Cost, Hkd, read_cost }
+import ./tickets { read_cost }
 
 pub data Work {
   id: Text,
