@@ -1,7 +1,8 @@
-// How the office's CSV files are read: their columns, and the names and dates in their cells.
+// What the two CSV readers share: the header, and the names, dates and costs in a row's cells.
 import csv
 import time { Date }
 import ./estate { Estate, Tower }
+import ./money { Cost, Hkd }
 import ./naming { clean_name, is_name, name_key, without_marks }
 
 pub data BadRow { reason: Text }
@@ -71,6 +72,21 @@ pub fn read_name(column: Str, cell: Str) -> Text {
 
 pub fn read_date(column: Str, cell: Str) -> Date {
   Date.read(cell) else fail BadRow { reason: "{column} \"{cell}\" isn't a date like 2026-03-31" }
+}
+
+pub fn read_optional_date(column: Str, cell: Str) -> Date? {
+  if cell.is_empty() { none } else { read_date(column, cell) }
+}
+
+pub fn read_optional_cost(cell: Str) -> Cost? {
+  if cell.is_empty() { return none }
+  if Hkd.read(cell) is some(amount) and amount >= 0 { return amount }
+  fail BadRow { reason: "cost \"{cell}\" isn't an amount like 1200 or 1200.50" }
+}
+
+// A file's costs are added up as it's read, so that no sum in the report can overflow.
+pub fn plus_cost(total: Hkd, cost: Cost) -> Hkd {
+  total.checked_add(cost) else fail BadRow { reason: "the costs are too large to add up" }
 }
 
 pub fn find_tower(built: Estate, cell: Str) -> Size {

@@ -1,5 +1,5 @@
 // Merges the rows that have the same id into one ticket.
-import ./csv_rows { BadRow }
+import ./csv_rows { plus_cost }
 import ./money { Hkd }
 import ./naming { name_key }
 import ./tickets { Ticket }
@@ -66,7 +66,7 @@ pub fn Ledger.add(edit self, take row: Ticket, line: Int) {
 
   key = name_key(row.id)
   edit entry = @entries.get(key) else {
-    @total = plus_cost(@total, row)
+    @total = plus_cost(@total, row.billed())
     @entries[key] = Entry { ticket: row, repaired_line: line, cost_line: line }
     return
   }
@@ -81,7 +81,7 @@ pub fn Ledger.add(edit self, take row: Ticket, line: Int) {
   }
 
   if entry.ticket.cost is none {
-    @total = plus_cost(@total, row)
+    @total = plus_cost(@total, row.billed())
     entry.ticket.cost = row.cost
     entry.cost_line = line
   }
@@ -94,8 +94,4 @@ pub fn Ledger.add(edit self, take row: Ticket, line: Int) {
   // Nor may their order choose how the id is spelled.
   if row.id < entry.ticket.id { entry.ticket.id = row.id }
   @merged_rows += 1
-}
-
-fn plus_cost(total: Hkd, row: Ticket) -> Hkd {
-  total.checked_add(row.billed()) else fail BadRow { reason: "the costs are too large to add up" }
 }

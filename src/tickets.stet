@@ -160,8 +160,8 @@ fn Row.ticket(self, built: Estate) -> Ticket {
     reported: read_date("reported", @reported),
     flat: @find_flat(built),
     problem: name_key(read_name("problem", @problem)),
-    repaired: if @repaired.is_empty() { none } else { read_date("repaired", @repaired) },
-    cost: if @cost.is_empty() { none } else { read_cost(@cost) },
+    repaired: csv_rows.read_optional_date("repaired", @repaired),
+    cost: csv_rows.read_optional_cost(@cost),
   }
 
   if ticket.repaired is some(repaired) and repaired < ticket.reported {
@@ -187,9 +187,4 @@ fn Row.find_flat(self, built: Estate) -> Flat {
   }
 
   fail BadRow { reason: "{tower.name} has no flat \"{@flat}\" on floor {@floor}" }
-}
-
-pub fn read_cost(cell: Str) -> Cost {
-  if Hkd.read(cell) is some(amount) and amount >= 0 { return amount }
-  fail BadRow { reason: "cost \"{cell}\" isn't an amount like 1200 or 1200.50" }
 }

@@ -5,7 +5,6 @@ import ./csv_rows { BadRow, Header, MissingColumns, read_date, read_name }
 import ./estate { Estate, Source, Tower }
 import ./money { Cost, Hkd }
 import ./naming { name_key }
-import ./tickets { read_cost }
 
 pub data Work {
   id: Text,
@@ -46,8 +45,7 @@ pub fn parse(text: Str, built: Estate) -> List<Work> {
       work = read_work(id, header, row.cells, built)
       if first_line != row.line { fail BadRow { reason: "{id} is also on line {first_line}" } }
 
-      total = total.checked_add(work.billed())
-        else fail BadRow { reason: "the costs are too large to add up" }
+      total = csv_rows.plus_cost(total, work.billed())
       works.push(work)
     } catch bad {
       messages.push("line {row.line}: {bad.reason}")
@@ -103,18 +101,12 @@ fn read_work(id: Str, header: Header, cells: [Text], built: Estate) -> Work {
   highest = read_level(tower, source, header.name_cell(cells, "to")) else source.highest
   if lowest > highest { fail BadRow { reason: `"from" is above "to"` } }
 
-  (finished_cell, cost_cell) = (header.cell(cells, "finished"), header.cell(cells, "cost"))
-  finished: Date? = if finished_cell.is_empty() {
-    none
-  } else {
-    read_date("finished", finished_cell)
-  }
-
+  finished = csv_rows.read_optional_date("finished", header.cell(cells, "finished"))
   if finished is some(day) and day < ordered {
     fail BadRow { reason: "it was finished before it was ordered" }
   }
 
-  cost: Cost? = if cost_cell.is_empty() { none } else { read_cost(cost_cell) }
+  cost = csv_rows.read_optional_cost(header.cell(cells, "cost"))
   Work { id, ordered, source: index, lowest, highest, finished, cost }
 }
 
