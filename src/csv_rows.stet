@@ -4,22 +4,11 @@ import time { Date }
 import ./estate { Estate, Tower }
 import ./money { Cost, Hkd }
 import ./naming { clean_name, is_name, name_key, without_marks }
+import ./refusal { Refusal }
 
 pub data BadRow { reason: Text }
 
-pub data MissingColumns { names: List<Text> }
-
-pub MissingColumns is Shown {
-  fn text(self) -> Text { "the header has no column for: {@names.join(", ")}" }
-}
-
-pub data RowInHeader { heading: Text }
-
-pub RowInHeader is Shown {
-  fn text(self) -> Text {
-    "the header has a column \"{@heading}\", so a row may have run into it"
-  }
-}
+pub fn BadRow.on_line(self, line: Int) -> Text { "line {line}: {@reason}" }
 
 // Each heading is kept as its `name_key`.
 pub type Header { pub readonly names: List<Text> }
@@ -28,20 +17,26 @@ pub type Header { pub readonly names: List<Text> }
 pub fn read_header(cells: [Text], line: Size, needed: [Text], built: Estate) -> Header {
   names = cells.map(name => name_key(name))
   missing = needed.filter(column => not names.has(column))
-  if not missing.is_empty() { fail MissingColumns { names: missing } }
+  if not missing.is_empty() { fail missing_columns(missing) }
   if needed.any(column => names.count(name => name == column) > 1) {
-    fail csv.ParseError { line, kind: :duplicate_column }
+    repeated = csv.ParseError { line, kind: :duplicate_column }
+    fail Refusal("{repeated}")
   }
 
   // A row that's added to a header with no line ending would pass for more ignored columns.
   for at, name in names {
     if needed.has(name) { continue }
     if Date.read(name) is not none or built.tower_names.find(name) is not none {
-      fail RowInHeader { heading: clean_name(cells[at]) }
+      heading = clean_name(cells[at])
+      fail Refusal("the header has a column \"{heading}\", so a row may have run into it")
     }
   }
 
   Header { names }
+}
+
+pub fn missing_columns(names: [Text]) -> Refusal {
+  Refusal("the header has no column for: {names.join(", ")}")
 }
 
 pub fn Header.cell(self, cells: [Text], column: Str) -> Text {

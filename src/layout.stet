@@ -2,8 +2,7 @@
 import json { Json }
 import ./estate { Estate, Form, Source, Tower }
 import ./naming { Name, Names, clean_name, name_key, without_marks }
-
-pub data LayoutError { message: Text }
+import ./refusal { Refusal }
 
 type NameList = List<Name> where it.size > 0, "can't be empty"
 
@@ -26,7 +25,7 @@ EstateEntry is Json
 data Kinds { names: Names, problems: List<List<Text>> }
 
 pub fn parse(text: Str) -> Estate {
-  entry = json.decode_strict<EstateEntry>(text) catch e { fail LayoutError { message: "{e}" } }
+  entry = json.decode_strict<EstateEntry>(text) catch e { fail Refusal("{e}") }
   kinds = Kinds {
     names: unique_names("kind", entry.kinds.map(kind => kind.name)),
     problems: entry.kinds.map(kind => kind.problems.map(problem => name_key(problem))),
@@ -94,8 +93,8 @@ fn build_source(entry: SourceEntry, form: Form, tower: Tower, index: Size, kinds
     },
   }
 
-  if source.lowest > source.highest { fail LayoutError { message: `"from" is above "to"` } }
-  if tower.flats_served_by(source) == 0 { fail LayoutError { message: "it serves no flat" } }
+  if source.lowest > source.highest { fail Refusal(`"from" is above "to"`) }
+  if tower.flats_served_by(source) == 0 { fail Refusal("it serves no flat") }
   source
 }
 
@@ -104,7 +103,7 @@ fn find_columns(columns: Names, flats: [Text]) -> List<Size> {
 }
 
 fn find(what: Str, names: Names, name: Str) -> Size {
-  names.find(name) else fail LayoutError { message: "there is no {what} \"{without_marks(name)}\"" }
+  names.find(name) else fail Refusal("there is no {what} \"{without_marks(name)}\"")
 }
 
 fn unique_names(what: Str, list: [Text]) -> Names {
@@ -117,7 +116,7 @@ fn unique_names(what: Str, list: [Text]) -> Names {
     invariant names.list.size == at
 
     if not names.add(name) {
-      fail LayoutError { message: "{what} \"{without_marks(name)}\" is listed twice" }
+      fail Refusal("{what} \"{without_marks(name)}\" is listed twice")
     }
   }
 
@@ -125,8 +124,8 @@ fn unique_names(what: Str, list: [Text]) -> Names {
 }
 
 // Says where in the file a failure of `step` was.
-fn within(place: Str, step: fn() fails LayoutError) {
+fn within(place: Str, step: fn() fails Refusal) {
   step() catch e {
-    fail LayoutError { message: "{without_marks(place)}: {e.message}" }
+    fail Refusal { messages: e.messages.map(message => "{without_marks(place)}: {message}") }
   }
 }

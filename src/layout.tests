@@ -34,7 +34,7 @@ test "a flat's address has its floor's name, and then /F just once" {
 }
 
 fn refusal(before: Str, after: Str) -> Text {
-  _ = parse(layout_text.replace(before, after)) catch e { return e.message }
+  _ = parse(layout_text.replace(before, after)) catch e { return e.messages.join("\n") }
   "accepted"
 }
 

@@ -7,6 +7,7 @@ import ./findings { Criteria }
 import ./grouping { Reach }
 import ./layout
 import ./progress
+import ./refusal { Refusal }
 import ./report
 import ./tickets
 import ./works
@@ -43,24 +44,18 @@ fn Options.criteria(self) -> Criteria {
 
 data BadFile { name: Text, messages: List<Text> }
 
+fn read_file<T: Owned>(file: cli.File, parse: fn(Str) -> T fails Refusal) -> T {
+  parse(io.read_text(file.path())) catch Refusal(e) {
+    fail BadFile { name: file.text(), messages: e.messages }
+  }
+}
+
 fn make_report(options: Options) -> Text {
-  built = layout.parse(io.read_text(options.layout.path())) catch layout.LayoutError(e) {
-    fail BadFile { name: options.layout.text(), messages: [e.message] }
-  }
-
-  history = tickets.parse(
-    io.read_text(options.tickets.path()),
-    built,
-  ) catch tickets.TicketErrors(e) {
-    fail BadFile { name: options.tickets.text(), messages: e.messages }
-  }
-
+  built = read_file(options.layout, layout.parse)
+  history = read_file(options.tickets, text => tickets.parse(text, built))
   found = findings.analyze(built, history.tickets, options.criteria())
   works_file = options.works else return report.render(built, found, none, history.merged_rows)
-  recorded = works.parse(io.read_text(works_file.path()), built) catch works.WorkErrors(e) {
-    fail BadFile { name: works_file.text(), messages: e.messages }
-  }
-
+  recorded = read_file(works_file, text => works.parse(text, built))
   assessed = progress.assess(found, recorded, options.quiet_days)
   report.render(built, found, assessed, history.merged_rows)
 }

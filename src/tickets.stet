@@ -1,11 +1,12 @@
 // Repair tickets, and the CSV file that they come in.
 import csv
 import time { Date }
-import ./csv_rows { BadRow, Header, MissingColumns, read_date, read_name }
+import ./csv_rows { BadRow, Header, read_date, read_name }
 import ./estate { Estate, Flat }
 import ./ledger { Ledger }
 import ./money { Cost, Hkd }
 import ./naming { name_key }
+import ./refusal { Refusal }
 import ./stray_quotes
 
 pub data Ticket {
@@ -40,9 +41,6 @@ pub spec fn are_in_order(list: [Ticket]) -> Bool {
 pub spec fn may_precede(a: Ticket, b: Ticket) -> Bool {
   a.id != b.id and time.epoch_day(a.reported) <= time.epoch_day(b.reported)
 }
-
-// Everything that's wrong with a file, so that the office can mend it all at once.
-pub data TicketErrors { messages: List<Text> }
 
 data Row {
   id: Text,
@@ -87,13 +85,13 @@ pub fn parse(text: Str, built: Estate) -> TicketFile {
 
       merged.add(ticket, line)
     } catch bad {
-      messages.push("line {line}: {bad.reason}")
+      messages.push(bad.on_line(line))
     }
-  }) catch e {
+  }) catch csv.ParseError(e) {
     messages.push("{e}")
   }
 
-  if not messages.is_empty() { fail TicketErrors { messages } }
+  if not messages.is_empty() { fail Refusal { messages } }
   var tickets = merged.tickets()
   tickets.sort_by(ticket => (ticket.reported, ticket.id[..]))
   TicketFile { tickets, merged_rows: merged.merged_rows }
@@ -121,9 +119,11 @@ pub fn disagreement(id: Str, earlier_line: Int, columns: [Text]) -> BadRow {
 // `csv.named_reader` won't do, since it refuses a repeated heading even on an ignored column.
 fn each_row(text: Str, built: Estate, handle: fn(Header, Int, [Text])) {
   var reader = csv.reader(text, ',')
-  if not reader.next() { fail MissingColumns { names: row_columns } }
+  if not reader.next() { fail csv_rows.missing_columns(row_columns) }
   header = csv_rows.read_header(reader.row, reader.line, row_columns, built)
-  if stray_quotes.hide_a_ticket(reader.row, header.names, built) { fail QuoteInHeader {} }
+  if stray_quotes.hide_a_ticket(reader.row, header.names, built) {
+    fail Refusal("a quoted cell in the header runs on into a ticket's row")
+  }
 
   while reader.next() {
     if reader.row.size != header.names.size {
@@ -146,12 +146,6 @@ fn read_row(header: Header, cells: [Text]) -> Row {
     repaired: header.cell(cells, "repaired"),
     cost: header.cell(cells, "cost"),
   }
-}
-
-data QuoteInHeader {}
-
-QuoteInHeader is Shown {
-  fn text(self) -> Text { "a quoted cell in the header runs on into a ticket's row" }
 }
 
 fn Row.ticket(self, built: Estate) -> Ticket {

@@ -1,10 +1,11 @@
 // Works on the shared stacks and walls, and the CSV file that they come in.
 import csv
 import time { Date }
-import ./csv_rows { BadRow, Header, MissingColumns, read_date, read_name }
+import ./csv_rows { BadRow, Header, read_date, read_name }
 import ./estate { Estate, Source, Tower }
 import ./money { Cost, Hkd }
 import ./naming { name_key }
+import ./refusal { Refusal }
 
 pub data Work {
   id: Text,
@@ -20,15 +21,12 @@ pub fn Work.reaches(self, level: Size) -> Bool { @lowest <= level <= @highest }
 
 pub fn Work.billed(self) -> Cost { @cost else 0 }
 
-// Everything that's wrong with a file, so that the office can mend it all at once.
-pub data WorkErrors { messages: List<Text> }
-
 const columns: List<Text> = ["id", "ordered", "tower", "name", "from", "to", "finished", "cost"]
 
 // Returns the works in order of date and then id. Their total cost is known to fit in an Hkd.
 pub fn parse(text: Str, built: Estate) -> List<Work> {
   rows = split_rows(csv_rows.without_marks_before_quotes(text))
-  header = read_header(rows, built) catch e { fail WorkErrors { messages: ["{e}"] } }
+  header = read_header(rows, built)
 
   var works = List<Work>(), messages = List<Text>()
   var lines_by_id = Map<Text, Int>(), total: Hkd = 0
@@ -48,11 +46,11 @@ pub fn parse(text: Str, built: Estate) -> List<Work> {
       total = csv_rows.plus_cost(total, work.billed())
       works.push(work)
     } catch bad {
-      messages.push("line {row.line}: {bad.reason}")
+      messages.push(bad.on_line(row.line))
     }
   }
 
-  if not messages.is_empty() { fail WorkErrors { messages } }
+  if not messages.is_empty() { fail Refusal { messages } }
   works.sort_by(work => (work.ordered, work.id[..]))
   works
 }
@@ -80,15 +78,9 @@ fn split_rows(text: Str) -> List<Row> {
   rows
 }
 
-data BadHeader { line: Size, reason: Text }
-
-BadHeader is Shown {
-  fn text(self) -> Text { "line {@line}: {@reason}" }
-}
-
 fn read_header(rows: [Row], built: Estate) -> Header {
-  first = rows.first() else fail MissingColumns { names: columns }
-  if first.fault is some(reason) { fail BadHeader { line: first.line, reason } }
+  first = rows.first() else fail csv_rows.missing_columns(columns)
+  if first.fault is some(reason) { fail Refusal(BadRow { reason }.on_line(first.line)) }
   csv_rows.read_header(first.cells, first.line, columns, built)
 }
 
