@@ -2,7 +2,7 @@
 import random
 import ./fixtures { court, tickets_header, layout_text, works_header }
 import ./layout
-import ./tickets
+import ./tickets_csv
 import ./works
 
 table File   | headings: Str  | row: Str {
@@ -13,7 +13,7 @@ table File   | headings: Str  | row: Str {
 // Returns none if the file is refused.
 fn File.count_rows(self, text: Str, built: Estate) -> Int? {
   match self {
-    :of_tickets => tickets.parse(text, built).tickets.size catch _ { return none }
+    :of_tickets => tickets_csv.parse(text, built).tickets.size catch _ { return none }
     :of_works => works.parse(text, built).size catch _ { return none }
   }
 }

@@ -7,7 +7,7 @@ import ./grouping { Reach }
 import ./layout
 import ./model { Rules }
 import ./sketches { Sketch, day_count }
-import ./tickets
+import ./tickets_csv
 
 pub fn draw_rules(edit rng: Rng) -> Rules {
   Rules {
@@ -28,7 +28,7 @@ pub fn analyzed(sketch: Sketch, floors: [Text], rules: Rules) -> (Estate, Findin
   }
 
   built = layout.parse(sketch.layout_file(floors))
-  history = tickets.parse(sketch.ticket_file(floors), built)
+  history = tickets_csv.parse(sketch.ticket_file(floors), built)
   (built, findings.analyze(built, history.tickets, criteria))
 }
 

@@ -4,6 +4,7 @@ import ./estate { Estate }
 import ./grouping { Reach }
 import ./layout
 import ./tickets { Ticket }
+import ./tickets_csv
 import ./works { Work }
 
 // East skips floor 4, has a refuge floor R, and has fewer flats at the top. Its flush pipe stops
@@ -85,7 +86,7 @@ pub fn ticket_file(lines: [Text]) -> Text {
 }
 
 pub fn tickets_of(lines: [Text]) -> List<Ticket> {
-  file = tickets.parse(ticket_file(lines), court()) catch _ { panic("the tickets are valid") }
+  file = tickets_csv.parse(ticket_file(lines), court()) catch _ { panic("the tickets are valid") }
   file.tickets
 }
 

@@ -3,6 +3,7 @@ import ./csv_rows { plus_cost }
 import ./money { Hkd }
 import ./naming { name_key }
 import ./tickets { Ticket }
+import ./tickets_csv
 
 // The lines are those of the rows that first gave the ticket's repair date and its cost.
 data Entry { ticket: Ticket, repaired_line: Int, cost_line: Int }
@@ -73,11 +74,11 @@ pub fn Ledger.add(edit self, take row: Ticket, line: Int) {
 
   // If the later of two different values won, the order of the rows would change the report.
   if entry.ticket.repaired is some(known) and row.repaired is some(given) and known != given {
-    fail tickets.disagreement(row.id, entry.repaired_line, ["repaired"])
+    fail tickets_csv.disagreement(row.id, entry.repaired_line, ["repaired"])
   }
 
   if entry.ticket.cost is some(known) and row.cost is some(given) and known != given {
-    fail tickets.disagreement(row.id, entry.cost_line, ["cost"])
+    fail tickets_csv.disagreement(row.id, entry.cost_line, ["cost"])
   }
 
   if entry.ticket.cost is none {

@@ -1,6 +1,7 @@
 // These tests draw a few rows with few ids, so that they often share an id, and sometimes disagree.
 import random { Rng }
 import ./fixtures { court, ticket_file, tickets_of }
+import ./tickets_csv
 
 fn pick(edit rng: Rng, choices: Str) -> Text {
   words = choices.split('|').list()
@@ -39,15 +40,15 @@ fn modeled(rows: [Ticket]) -> List<Ticket>? {
   merged.sorted_by(ticket => (ticket.reported, ticket.id[..]))
 }
 
-fn parsed(rows: [Text]) -> tickets.TicketFile? {
-  tickets.parse(ticket_file(rows), court()) catch _ { return none }
+fn parsed(rows: [Text]) -> tickets_csv.TicketFile? {
+  tickets_csv.parse(ticket_file(rows), court()) catch _ { return none }
 }
 
 test "rows are merged or refused as in the model, whatever their order" (seed: u32) {
   var rng = random.new(seed)
   var rows = draw_rows(edit rng)
   expected = modeled(rows.map(row => tickets_of([row])[0]))
-    .map(list => tickets.TicketFile { tickets: list, merged_rows: rows.size - list.size })
+    .map(list => tickets_csv.TicketFile { tickets: list, merged_rows: rows.size - list.size })
   expect parsed(rows) == expected
   rng.shuffle(edit rows)
   expect parsed(rows) == expected

@@ -9,7 +9,7 @@ import ./layout
 import ./progress
 import ./refusal { Refusal }
 import ./report
-import ./tickets
+import ./tickets_csv
 import ./works
 
 // Ranks the shared pipes and walls that may lie behind an estate's repair complaints.
@@ -52,7 +52,7 @@ fn read_file<T: Owned>(file: cli.File, parse: fn(Str) -> T fails Refusal) -> T {
 
 fn make_report(options: Options) -> Text {
   built = read_file(options.layout, layout.parse)
-  history = read_file(options.tickets, text => tickets.parse(text, built))
+  history = read_file(options.tickets, text => tickets_csv.parse(text, built))
   found = findings.analyze(built, history.tickets, options.criteria())
   works_file = options.works else return report.render(built, found, none, history.merged_rows)
   recorded = read_file(works_file, text => works.parse(text, built))

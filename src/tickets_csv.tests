@@ -1,4 +1,5 @@
 import random { Rng }
+import ./estate { Flat }
 import ./fixtures { court, date, tickets_header }
 
 const good_row = "T1,2026-03-01,East,5,B,ceiling,2026-03-04,1200.50\n"
