@@ -3,7 +3,7 @@ import random
 import ./fixtures { court, tickets_header, layout_text, works_header }
 import ./layout
 import ./tickets_csv
-import ./works
+import ./works_csv
 
 table File   | headings: Str  | row: Str {
   of_tickets | tickets_header | "N1,2026-03-01,East,5,B,ceiling,,"
@@ -14,7 +14,7 @@ table File   | headings: Str  | row: Str {
 fn File.count_rows(self, text: Str, built: Estate) -> Int? {
   match self {
     :of_tickets => tickets_csv.parse(text, built).tickets.size catch _ { return none }
-    :of_works => works.parse(text, built).size catch _ { return none }
+    :of_works => works_csv.parse(text, built).size catch _ { return none }
   }
 }
 

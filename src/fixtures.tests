@@ -6,6 +6,7 @@ import ./layout
 import ./tickets { Ticket }
 import ./tickets_csv
 import ./works { Work }
+import ./works_csv
 
 // East skips floor 4, has a refuge floor R, and has fewer flats at the top. Its flush pipe stops
 // at floor 5. A damp wall may come from a flush pipe or from outside.
@@ -100,7 +101,7 @@ pub fn works_of(lines: [Text]) -> List<Work> {
     text += "w{at},{days[0]},East,{words[..3].join(",")},{days.get(1) else ""},\n"
   }
 
-  works.parse(text, court()) catch _ { panic("the works are valid") }
+  works_csv.parse(text, court()) catch _ { panic("the works are valid") }
 }
 
 pub fn ids(list: [Ticket]) -> Text { list.map(ticket => ticket.id).join(" ") }

@@ -10,7 +10,7 @@ import ./progress
 import ./refusal { Refusal }
 import ./report
 import ./tickets_csv
-import ./works
+import ./works_csv
 
 // Ranks the shared pipes and walls that may lie behind an estate's repair complaints.
 data Options {
@@ -55,7 +55,7 @@ fn make_report(options: Options) -> Text {
   history = read_file(options.tickets, text => tickets_csv.parse(text, built))
   found = findings.analyze(built, history.tickets, options.criteria())
   works_file = options.works else return report.render(built, found, none, history.merged_rows)
-  recorded = read_file(works_file, text => works.parse(text, built))
+  recorded = read_file(works_file, text => works_csv.parse(text, built))
   assessed = progress.assess(found, recorded, options.quiet_days)
   report.render(built, found, assessed, history.merged_rows)
 }

@@ -6,6 +6,7 @@ import ./fixtures { day }
 import ./model { Model }
 import ./report
 import ./sketches { Job, day_count }
+import ./works_csv
 import ./works_model { Task, WorksModel, by_urgency }
 
 data Case { plain: WorksModel, floors: List<Text> }
@@ -33,7 +34,7 @@ fn case_from(seed: u32) -> Case {
 fn Case.printed(self) -> Text {
   sketch = @plain.estate.sketch
   (built, found) = analyzed(sketch, @floors, @plain.estate.rules)
-  recorded = works.parse(sketch.works_file(@plain.jobs, @floors), built)
+  recorded = works_csv.parse(sketch.works_file(@plain.jobs, @floors), built)
   report.render(built, found, assess(found, recorded, @plain.quiet_days))
 }
 
