@@ -17,7 +17,7 @@ test "renaming the floors, in the same physical order, changes no finding" (seed
 
 fn report_on(sketch: Sketch, rules: Rules) -> Text {
   (built, found) = analyzed(sketch, plain_floors, rules)
-  report.render(built, found)
+  report.render(built, found, assessed: none, merged_rows: 0)
 }
 
 test "shuffling the rows changes nothing in the report" (seed: u32) {
@@ -121,7 +121,7 @@ fn modeled_cells(relapse: Relapse) -> Text {
 
 test "the report prints the model's calls and cost for each repeat, and their sum" (seed: u32) {
   (built, found, plain) = drawn_case(seed)
-  text = report.render(built, found)
+  text = report.render(built, found, assessed: none, merged_rows: 0)
   relapses = plain.relapses()
 
   // Seven words come before those cells, and one after them.

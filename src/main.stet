@@ -54,9 +54,8 @@ fn make_report(options: Options) -> Text {
   built = read_file(options.layout, layout.parse)
   history = read_file(options.tickets, text => tickets_csv.parse(text, built))
   found = findings.analyze(built, history.tickets, options.criteria())
-  works_file = options.works else return report.render(built, found, none, history.merged_rows)
-  recorded = read_file(works_file, text => works_csv.parse(text, built))
-  assessed = progress.assess(found, recorded, options.quiet_days)
+  recorded = options.works.map(file => read_file(file, text => works_csv.parse(text, built)))
+  assessed = recorded.map(list => progress.assess(found, list, options.quiet_days))
   report.render(built, found, assessed, history.merged_rows)
 }
 

@@ -35,7 +35,7 @@ fn Case.printed(self) -> Text {
   sketch = @plain.estate.sketch
   (built, found) = analyzed(sketch, @floors, @plain.estate.rules)
   recorded = works_csv.parse(sketch.works_file(@plain.jobs, @floors), built)
-  report.render(built, found, assess(found, recorded, @plain.quiet_days))
+  report.render(built, found, assess(found, recorded, @plain.quiet_days), merged_rows: 0)
 }
 
 fn numbered(ranks: [Int]) -> Text {
@@ -87,7 +87,8 @@ test "works add two sections and the statuses, and change nothing else" (seed: u
   (_, some(later)) = rest.cut_text("\nHot spots\n") else panic("no section of hot spots")
   kept = later.lines().filter(line => not line.starts_with("   Status: "))
   (built, found) = analyzed(case.plain.estate.sketch, case.floors, case.plain.estate.rules)
-  expect "{summary}Hot spots\n{kept.join("\n")}\n" == report.render(built, found)
+  expect "{summary}Hot spots\n{kept.join("\n")}\n"
+    == report.render(built, found, assessed: none, merged_rows: 0)
 }
 
 test "shuffling the works and the tickets changes nothing in the report" (seed: u32) {

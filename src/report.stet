@@ -11,12 +11,8 @@ import ./repeats { Repeat }
 import ./statuses { Status }
 import ./tickets { Ticket, total_cost }
 
-pub fn render(
-  built: Estate,
-  found: Findings,
-  assessed: Progress? = none,
-  merged_rows: Size = 0,
-) -> Text {
+// `assessed` is none without --works.
+pub fn render(built: Estate, found: Findings, assessed: Progress?, merged_rows: Size) -> Text {
   var sections: List<Text> = [summary(built, found, merged_rows)]
   if assessed is some(each) {
     sections += [action_section(built, each), works_section(built, each)]
