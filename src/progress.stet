@@ -13,10 +13,12 @@ pub data Comeback { rank: Size, is_elsewhere: Bool }
 
 pub data Outcome { work: Work, came_back: List<Comeback> }
 
+// `timing` is what the hot spots' statuses were judged by.
+pub data ActionList { timing: Timing, rows: List<Action> }
+
 pub data Progress {
-  timing: Timing?,            // none if there's no day to count to, and so no hot spot
   standings: List<Standing>,  // one for each of `Findings.spots`
-  actions: List<Action>,
+  action_list: ActionList?,   // none if there are no hot spots
   outcomes: List<Outcome>,
   ordered_later: Int,  // the number of works ordered after the period
 }
@@ -63,24 +65,28 @@ pub fn assess(found: Findings, recorded: [Work], quiet_days: Size) -> Progress {
   claim every outcome in result.outcomes { outcome.names_what_came_back(found) }
 
   // No hot spot is hidden behind a less urgent status, or below a less urgent row.
-  claim actions.hide_no_spot(result.actions, found.spots, result.standings)
-  claim actions.are_by_urgency(result.actions)
+  claim (result.action_list is none) == found.spots.is_empty()
+  claim if result.action_list is some(list) {
+    actions.hide_no_spot(list.rows, found.spots, result.standings)
+  }
+
+  claim if result.action_list is some(list) { actions.are_by_urgency(list.rows) }
 
   known = as_they_stood(recorded, found.criteria.to)
-  timing = last_day(found)
-    .map(counted_to => Timing { repeat_days: found.criteria.repeat_days, quiet_days, counted_to })
-
-  standings = standings_of(found.spots, known, timing)
-  Progress {
-    timing,
-    actions: actions.list(found.spots, standings),
-    standings,
-    outcomes: known.map(work => outcome_of(work, found)),
-    ordered_later: recorded.size - known.size,
+  outcomes = known.map(work => outcome_of(work, found))
+  ordered_later = recorded.size - known.size
+  if found.spots.is_empty() {
+    return Progress { standings: [], action_list: none, outcomes, ordered_later }
   }
+
+  counted_to = last_day(found) else panic("a hot spot has tickets")
+  timing = Timing { repeat_days: found.criteria.repeat_days, quiet_days, counted_to }
+  standings = standings_of(found.spots, known, timing)
+  action_list = ActionList { timing, rows: actions.list(found.spots, standings) }
+  Progress { standings, action_list, outcomes, ordered_later }
 }
 
-fn standings_of(spots: [HotSpot], known: [Work], timing: Timing?) -> List<Standing> {
+fn standings_of(spots: [HotSpot], known: [Work], timing: Timing) -> List<Standing> {
   claim result.size == spots.size
   claim every at, spot in spots {
     (result[at].status == :repaired) == every ticket in spot.tickets {
@@ -92,14 +98,12 @@ fn standings_of(spots: [HotSpot], known: [Work], timing: Timing?) -> List<Standi
 
   claim every at, spot in spots {
     if result[at].status == :came_back {
-      timing is some(limits) and any work in known {
-        work.source == spot.source and two_flats_called_after(spot, work, limits.repeat_days)
+      any work in known {
+        work.source == spot.source and two_flats_called_after(spot, work, timing.repeat_days)
       }
     }
   }
 
-  if spots.is_empty() { return [] }
-  limits = timing else panic("a hot spot has tickets")
   by_source = known.group_by(work => work.source)
   var standings = List<Standing>()
   for spot in spots {
@@ -109,7 +113,7 @@ fn standings_of(spots: [HotSpot], known: [Work], timing: Timing?) -> List<Standi
       if work.source == spot.source { own.has(work) }
     }
 
-    standings.push(statuses.standing_of(spot, own, limits))
+    standings.push(statuses.standing_of(spot, own, timing))
   }
 
   standings

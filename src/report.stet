@@ -73,15 +73,14 @@ fn totals_row(label: Str, list: [Ticket]) -> List<Text> {
 
 fn action_section(built: Estate, assessed: Progress) -> Text {
   var text = heading("Action list")
-  if assessed.actions.is_empty() { return text + "There are no hot spots.\n" }
+  list = assessed.action_list else return "{text}There are no hot spots.\n"
 
-  timing = assessed.timing else panic("a hot spot has tickets")
-  days = timing.quiet_days.with_noun("day", "days")
-  text += "Quiet means no call for more than {days}, counted to {timing.counted_to}.\n\n"
+  days = list.timing.quiet_days.with_noun("day", "days")
+  text += "Quiet means no call for more than {days}, counted to {list.timing.counted_to}.\n\n"
   text + columns(
     ["Tower", "Name", "Kind", "Hot spots", "HK$", "Status", "Flats waiting", "Last call", "See"],
     [:left, :left, :left, :right, :right, :left, :right],
-    assessed.actions.map(action => action_row(built, action)),
+    list.rows.map(action => action_row(built, action)),
   )
 }
 
