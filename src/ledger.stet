@@ -10,8 +10,22 @@ import ./tickets { Ticket }
 // What an id's good rows give. The lines are those that first gave its repair date and its cost.
 data Merged { ticket: Ticket, repaired_line: Int, cost_line: Int }
 
+// The cells of an id's first row that all of its other rows have to agree with.
+data FirstRow { line: Int, reported: Text, tower: Text, floor: Text, flat: Text, problem: Text }
+
+fn FirstRow.new(cells: TicketCells, line: Int) -> FirstRow {
+  FirstRow {
+    line,
+    reported: cells.reported,
+    tower: cells.tower,
+    floor: cells.floor,
+    flat: cells.flat,
+    problem: cells.problem,
+  }
+}
+
 // Even a bad first row is kept, so that the rows that differ from it are listed too.
-data Entry { first_row: TicketCells, first_line: Int, merged: Merged? = none }
+data Entry { first: FirstRow, merged: Merged? = none }
 
 pub type Ledger {
   entries: Map<Text, Entry> = Map(),  // by the `name_key` of the id
@@ -80,17 +94,17 @@ pub fn Ledger.add(edit self, cells: TicketCells, line: Int, built: Estate) {
   // A row that gives nothing new is only refused if it differs from its id's first row.
   claim if earlier is some(was) and added is some(row) and includes(was, row) {
     (old @entries).get(own) is some(entry)
-      and succeeds == differing_columns(cells, entry.first_row).is_empty()
+      and succeeds == differing_columns(cells, entry.first).is_empty()
   }
 
   // The id is cleaned as its ticket's will be, so that the two provably have the same key.
   key = name_key(clean_name(cells.id))
-  edit entry = @entries.get_or_insert_by(key, () => Entry { first_row: cells, first_line: line })
+  edit entry = @entries.get_or_insert_by(key, () => Entry { first: FirstRow(cells, line) })
 
   // A row with a mistake of its own is refused for that alone.
   row = cells.ticket(built)
-  differing = differing_columns(cells, entry.first_row)
-  if not differing.is_empty() { fail disagreement(row.id, entry.first_line, differing) }
+  differing = differing_columns(cells, entry.first)
+  if not differing.is_empty() { fail disagreement(row.id, entry.first.line, differing) }
 
   edit merged = entry.merged else {
     @total = plus_cost(@total, row.billed())
@@ -123,8 +137,7 @@ pub fn Ledger.add(edit self, cells: TicketCells, line: Int, built: Estate) {
   @merged_rows += 1
 }
 
-// Of the columns that all of a ticket's rows have to agree on, returns those that differ.
-fn differing_columns(row: TicketCells, first: TicketCells) -> List<Text> {
+fn differing_columns(row: TicketCells, first: FirstRow) -> List<Text> {
   var columns = List<Text>()
   if Date.read(row.reported) != Date.read(first.reported) { columns.push("reported") }
   if not is_same_name(row.tower, first.tower) { columns.push("tower") }
