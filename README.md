@@ -1,10 +1,22 @@
 # Estate Leak Hot Spots
 
-`leakspots` reads a housing estate's layout and its repair tickets, and ranks the shared pipe stacks
-and outside walls that may lie behind separate complaints. Its report has the ranked hot spots, the
-repairs that didn't last, each stack's rate beside similar ones, and a diagram of each tower. Given
-the [works on those stacks and walls](#works-and-what-still-needs-action), it also lists what still
-needs action.
+A Hong Kong estate office handles each damp ceiling as a separate complaint. But flats above one another
+share pipes and outside walls, so one fault may lie behind many complaints. `leakspots` is a command that
+reads an estate's layout and its repair tickets, and tells the office which pipes and walls to inspect.
+
+- A **ticket** is the office's record of one call from a flat, with any repair and its cost.
+- A **stack** is a pipe that runs up a tower and is shared by the flats along it, such as a kitchen drain.
+- A **hot spot** is a group of tickets from two or more flats that are close in time, and near each other
+  on one stack or outside wall. It's a place to inspect, and not a diagnosis.
+- A **repeat** is a problem that returns to a flat after it was repaired there.
+- A **work** is a job on a stack or wall itself, and not inside one flat.
+
+The report ranks the hot spots, lists the repeats, compares each stack and wall with similar ones, and
+draws each tower. If you [record the works](#works-and-what-still-needs-action) too, it also lists what
+still needs action. Before you act on it, see [what you can rely on](#what-you-can-rely-on).
+
+## Running it
+Build the program and run it on the example estate, from the top of this project:
 
     stet build -o tmp/leakspots
     tmp/leakspots example/layout.json example/tickets.csv
@@ -14,6 +26,9 @@ That prints [example/report.txt](example/report.txt), whose first hot spot begin
     #1 Tower 1, stack S1 (soil pipe)
        4 flats, 5 tickets, HK$14,050.00, from 2026-03-02 to 2026-04-14.
        Flats with complaints: 4 of 25 (16.0%) on this stack, 2 of 39 (5.1%) on similar ones.
+
+For your own estate, give it your [layout and tickets](#the-layout-and-the-tickets), and any of these
+options.
 
 | Option | Default | Meaning |
 |-|-|-|
@@ -42,7 +57,7 @@ and 0, stay different.
 | `estate` | Its name |
 | `kinds` | Each kind of stack or wall has a `name`, and the `problems` that a fault in it may cause, in the words that the tickets use |
 | `towers` | Each has a `name`, and the fields below |
-| `floors` | Every floor that exists, **from the bottom up**. Leave out the numbers that the tower skips |
+| `floors` | Every floor that exists, even one without flats, **from the bottom up**. Leave out the numbers that the tower skips |
 | `flats` | The flats of a full floor. Flats of the same name are above one another |
 | `flats_on` | Optional. The floors that have fewer flats, or none |
 | `stacks`, `walls` | Optional. Each has a `name`, a `kind` and the `flats` that it serves. List a wall's flats in their order along it. Add `from` or `to`, with a floor, if it doesn't run the whole height |
@@ -87,13 +102,14 @@ That's the number of ticket rows less the number of tickets, over the whole file
 2. A chain of links makes a group. A group with two or more different flats may become a hot spot.
 3. Where groups share a ticket, the one with more flats gets it, with its whole cost. If they have
    equally many, it goes to the one with more different complaints, where one flat's tickets about one
-   problem count once within a group. What's left of the other is grouped again. A call more than
-   `--days` from that flat's other calls about the problem may join a different group, and counts there.
+   problem count once within a group. After that, it goes to a stack before a wall, and then to the first
+   in the layout. What's left of the other group is grouped again. A call more than `--days` from a
+   flat's other calls about the problem may join a different group, and counts there.
 4. A stack's or wall's rate is the share of its flats with a complaint that it may have caused. It's
-   compared with all the others of its kind, taken together. Rates and ratios are printed to the
-   nearest tenth, with an exact half rounded up.
+   compared with all the others of its kind, in any tower, taken together. Rates and ratios are printed
+   to the nearest tenth, with an exact half rounded up.
 5. Hot spots are ranked by their number of flats, then by how many percentage points that rate is
-   above the others', then by cost, and then oldest first.
+   above the others', then by cost, then oldest first, and then by the id of their first ticket.
 
 ## What a repeat costs
 A repeat starts with a flat's first call about a problem after that problem was repaired there. It
@@ -172,7 +188,7 @@ None of these gives a warning.
   another stack's or wall's hot spot, except one that a work names with `?`. So a stack can read
   `repaired` though its flats have called since.
 - A future `--to` makes hot spots look quiet.
-- A mistyped year, such as 2062 for 2026, is taken as written.
+- Today's date is never used, so a mistyped year, such as 2062 for 2026, is taken as written.
 - In the tickets' file, stray quotes can hide even a correct row, since the check for them is a guess. If
   a row has `pipe 4"`, and one above it has `"urgent`, it may be read as part of that row's remark.
 - In either CSV file, a cost that's split at its comma or cut short can be misread. An unquoted 1,200.50
@@ -181,94 +197,74 @@ None of these gives a warning.
   there can still be lost.
 - Floors that are listed from the top down aren't caught, and the wrong stack or wall may then be blamed.
 
-## What's proved and what's tested
-The proofs hold for every input that gets a report. They start from what was read from the files, and
-end before the report is put into words. So they don't rule out a row that's
-[lost or misread](#limits).
+## What you can rely on
+What's *proved* holds for every input that gets a report. What's *only tested* has been tried on
+examples, and most of it on randomly drawn estates too. The proofs start from what was read from the
+files, and end before the report is put into words. So **reading the files and printing the report are
+only tested,** as are the options and exit codes, and a row can still be [lost or misread](#limits).
 
-Proved about hot spots, totals and repeats, mostly on `analyze` in src/findings.stet:
-- Every hot spot has tickets from at least two different flats, and its number of flats counts each
-  of them once.
-- A hot spot has only tickets from the chosen period. Each is on the hot spot's stack or wall, with a
-  problem that it may cause. Any two are joined by a [chain of links](#how-hot-spots-are-found) through
-  that hot spot's own tickets.
-- Two linked complaints in the period, from different flats, are never both left outside the hot
-  spots. One of them may be, if the other went to a hot spot on another stack or wall.
-- If a hot spot's stack or wall links a complaint in the period to one of its tickets, that complaint
-  is in that hot spot, or in another.
-- No ticket is in two hot spots. Each is counted once, either as outside the period or in one of the
-  summary's three rows.
-- The costs of those three rows add up to the total, to the cent. Together, the hot spots never cost
-  more than was billed.
-- A hot spot with more flats always ranks above one with fewer.
-- A stack's or wall's rate counts a flat once if it has a complaint in the period that the stack or
-  wall may have caused, and counts no other flat as complaining.
-- A percentage or a ratio is the exact figure for its counts of flats, to the nearest tenth, with halves
-  up. That the report prints those figures is only tested.
-- Each repeat starts with a call in the period, made from one to `--repeat-days` days after the repair
-  that it names, which was for the same problem in the same flat.
-- A repeat covers exactly the period's calls from its flat about its problem, from the day of its
-  first call up to and including the day of the next repair.
-- No ticket is in two repeats, or in one twice. Together, the calls that they cover never cost more
-  than the summary's total.
-- Looking up a ticket's hot spot, as the repeats and the diagrams do, gives the one that has it.
-
-Proved about works, on `assess` in src/progress.stet:
-- A hot spot is called repaired exactly when each of its tickets has a work on that stack or wall, on
-  its floor, finished on or after the day of the call, and not after `--to`.
-- A listed work names exactly the hot spots that came back after it, which takes two different flats,
-  with or without `?`. The `?` is on just those from another stack or wall that are said to fit the
-  work's. Finding which ones fit is only tested.
-- A hot spot only has the status `came back` if it did so after some work on its own stack or wall.
-- Each hot spot's stack or wall has a row in the action list, which either has its status and its
-  number, or a more urgent status. No row is below a less urgent one.
-
-Proved about merging rows, on `parse` in src/tickets.stet and in src/ledger.stet:
-- No two tickets have the same id, as the program compares ids. That it then ignores case, surrounding
-  spaces and invisible marks is only tested.
-- Merging a row either starts a ticket or counts as one merged row, unless the row is refused. It changes
-  no other ticket.
-- A row that's merged into a ticket fills in its blank repair date or cost. It never wipes out, replaces
-  or adds to one that an earlier row gave.
-
-Proved about floors, in src/layout.stet and src/tickets.stet:
-- A floor's height is its place in the layout's list, whatever its name, and a row's floor is looked up
-  in its own tower. That the hot spots then get those heights is only tested, by renaming floors.
+These are proved:
+- **One flat never makes a hot spot,** however often it calls. Each flat counts once in a hot spot's
+  number of flats and in a rate, and a hot spot with more flats always ranks above one with fewer.
+- **No ticket's cost is counted twice.** No ticket is in two hot spots, or in two repeats. Each ticket in
+  the chosen period is in just one of the summary's three rows, which add up to its total, to the cent.
+- **No hot spot is made up.** Its tickets are all from the period, on its stack or wall, and about
+  problems that this may cause, and a [chain of links](#how-hot-spots-are-found) joins them.
+- **No link is overlooked.** Two linked complaints in the period, from different flats, are never both
+  left outside the hot spots. Nor is one that a hot spot's own stack or wall links to it.
+- **A repeat blames a real repair,** for the same problem in the same flat, finished from 1 to
+  `--repeat-days` days before its first call. It covers exactly the period's calls from that flat about
+  that problem, from the day of that call to the day of the next repair.
+- **A hot spot is called repaired exactly when** each of its tickets has a work on that stack or wall,
+  on its floor, finished on or after the day of the call, and not after `--to`.
+- **One flat never makes a work look as if it failed.** A listed work names exactly the hot spots that
+  came back after it, which takes two flats, with or without `?`. The status `came back` takes two as well.
+- **The action list hides no hot spot.** Its stack or wall has a row that either gives its status and
+  number, or is more urgent. No row is below a less urgent one.
+- **Merging a row never changes a known cost or repair date.** It only fills in a blank one, it changes
+  no other ticket, and no two tickets are left with the same id.
+- **Percentages and ratios are exact** for their counts of flats, to the nearest tenth, with halves up.
 
 These are only tested:
-- Reading the three files: that no row is dropped, how names are matched, how dates and costs are read,
-  and which flats and floors a stack, wall or work gets.
-- That invisible marks in ids and names change nothing in the report.
-- That each of the file's rows is merged once, and that the merged tickets and the count of merged rows
-  reach the report unchanged.
-- Which rows of one id are refused for disagreeing, how a merged id is spelled, and that pasting rows in
-  again changes nothing in the report but the count of merged rows.
-- Which group gets a shared ticket, and that within a group, one flat's calls about one problem count
-  once in a tie for it.
-- That one group isn't split into several hot spots without need, and which other stacks and walls
-  are named with a hot spot.
-- How many flats a stack or wall serves, the rate of similar ones, and the ranking of hot spots that
-  have equally many flats.
-- That every repeat repair is found, which call is its first, which of several repairs is blamed, and
-  their order.
-- That the order of the rows makes no difference, and that tickets reported after `--to` change no hot
-  spot and no repeat.
-- Which of the other five statuses a hot spot gets if it isn't repaired, and which status is more
-  urgent than which.
-- That a row of the action list is no more urgent than its hot spots, its figures, and the order of
-  equally urgent rows.
-- Which works are listed, with which floors and dates, their order and their total, and the order of the
-  hot spots under "Came back".
-- That works change nothing else in the report. The findings are made before the works are read.
-- The options, the exit codes, and all printing, including the repeats' HK$ and the diagrams.
-
-src/findings.tests draws estates of up to three towers. It compares their ranked hot spots, summary
-rows, rates and repeats with a slow, independent model, src/model.tests. src/progress.tests draws
-works on them too, and compares the printed statuses and both sections with src/works_model.tests.
-test/size.sh runs 32,000 flats, 200,000 tickets and 10,000 works through the built program, which takes
-about three seconds. src/ledger.tests compares the merging of drawn rows with a slow model, and
-test/pasted.sh merges 600,000 rows. src/estate.tests puts invisible marks all through drawn files, and
-src/report.tests compares the printed rates and ratios with long division.
+- Floors are neighbors by their physical order, whatever their numbers. It's proved that each floor gets
+  its place in the layout's list, but not that the hot spots are then found from those places.
+- Case, surrounding spaces and invisible marks don't count in a name. Each row is merged once, and rows
+  that disagree are refused.
+- The order of the rows changes nothing, and pasting them in again changes only the count of merged rows.
+  Tickets after `--to` change no hot spot or repeat, and works change only the statuses and their own
+  two sections.
+- A shared ticket goes to the right group, and no group is split without need. The other stacks and walls
+  that fit a hot spot are found, and these decide where `?` appears.
+- The flats that a stack or wall serves, and the rate of similar ones, are counted correctly. Hot spots
+  with equally many flats are ranked as described above.
+- Every repeat is found, starts with the right call, blames the latest repair and is listed in order.
+- A hot spot that isn't repaired gets the right one of the other five statuses, and they have the order
+  of urgency that's given above. The action list and the works have the right rows, figures and order.
 
 It isn't proved that every valid input gets a report. Arithmetic and indexes are checked as the
 program runs, and it would stop with 101 rather than print a number that had overflowed.
+
+## Changing the program
+[NOTES.md](NOTES.md) has the rules that must always hold, and the details that this page leaves out. A
+change has to pass both of these:
+
+    stet prove --thorough
+    stet test --thorough --scripts
+
+Start at `make_report` in src/main.stet, which takes these steps:
+
+| Step | Modules in src/ | Its main claims are on |
+|-|-|-|
+| Read the layout | layout, estate, naming | `build_tower` |
+| Read the tickets and merge their rows | tickets_csv, ticket_cells, ledger, csv_rows, stray_quotes | `parse`, `Ledger.add` |
+| Find the hot spots, rates and repeats | findings, grouping, hot_spots, rates, repeats | `analyze` |
+| Read and assess any works | works_csv, progress, statuses, actions | `assess` |
+| Word the report | report, diagram | |
+
+A module's tests are beside it. Those in src/end_to_end/ run the whole command, with a file for each
+subject. The scripts in test/ run the built program on as many as 32,000 flats, 200,000 tickets, 600,000
+rows and 10,000 works.
+
+Drawn estates are compared with the slow models in src/model.tests and src/works_model.tests. The models
+and the spec functions look like copies of the code on purpose. Keep them apart from it, or one slip
+would change both.
