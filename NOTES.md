@@ -34,10 +34,9 @@ The owner has decided these:
   B's stacks, and isn't next to C on a wall that runs A, B, C.
 
 These are about reading the files:
-- One bad ticket refuses the whole file, and every bad row is listed, as far as the first with a
-  misplaced quote or the wrong number of cells. A row is bad if it has a negative cost, was repaired
-  before it was reported, or names a flat that the layout lacks. So a ticket for a common area has to
-  be taken out first.
+- One bad ticket refuses the whole file, and every bad row is listed, as far as the first that can't be
+  split into the header's cells. A row is bad if it has a negative cost, was repaired before it was
+  reported, or names a flat that the layout lacks. So a ticket for a common area has to be taken out first.
 - A row is compared with its id's first row even if that one is bad. A row with a mistake of its own is
   listed for that mistake alone.
 - If a ticket's rows spell its id differently, the report has the spelling that sorts first, such as
@@ -71,7 +70,7 @@ These are about `--works`:
 - A line break is a CR or an LF. It's refused in the header, in an ignored column and in an otherwise
   blank row too, so stray quotes can't hide a work. The row is listed by its first line.
 - The list of bad rows goes on past one with a misplaced quote or the wrong number of cells.
-- A work may have the same id as a ticket, but not as another work.
+- A work may have the same id as a ticket.
 - The works' total has every listed work's cost, finished or not. A work ordered after `--to` adds
   nothing to it, but its row is still checked.
 - A work covers all of its stack's or wall's flats on its floors. An unfinished one covers their
